@@ -1,0 +1,46 @@
+// Reads the lines of the feed.
+
+pub type Revision = Int where it >= 1
+pub type ByteCount = Int where it >= 0
+
+// One save of a page, which is filed under its revision. The save that creates a page has no
+// parent.
+pub data Save { parent: Revision?, editor: Text, size: ByteCount, fingerprint: Text }
+
+pub data Line { page: Text, revision: Revision, save: Save }
+
+pub table BadLine | message: Str {
+  not_utf8        | "the line isn't UTF-8"
+  not_six_fields  | "the line doesn't have six fields with tabs between them"
+  no_page         | "the page is empty"
+  bad_revision    | "the revision isn't a whole number from 1 to 2^63-1"
+  bad_parent      | "the parent isn't a whole number from 0 to 2^63-1"
+  no_editor       | "the editor is empty"
+  bad_size        | "the size isn't a whole number from 0 to 2^63-1"
+  no_fingerprint  | "the fingerprint is empty"
+}
+
+// Reads a page, revision, parent, editor, size and fingerprint, with tabs between them.
+pub fn parse(bytes: [u8]) -> Line fails BadLine {
+  text = bytes.utf8() else fail :not_utf8
+  fields = text.trim_suffix("\n").trim_suffix("\r").split('\t').list()
+  [page, revision, parent, editor, size, fingerprint] = fields else fail :not_six_fields
+
+  // Two blanks would be equal, and so pass for one page, one editor or the same content.
+  if page.is_empty() { fail :no_page }
+  if editor.is_empty() { fail :no_editor }
+  if fingerprint.is_empty() { fail :no_fingerprint }
+
+  Line {
+    page,
+    revision: parse_revision(revision) else fail :bad_revision,
+    save: Save {
+      parent: Revision.of(parent.parse_digits(10) else fail :bad_parent),
+      editor,
+      size: size.parse_digits(10) else fail :bad_size,
+      fingerprint,
+    },
+  }
+}
+
+fn parse_revision(text: Str) -> Revision? { Revision.of(try text.parse_digits(10)) }
