@@ -1,0 +1,107 @@
+// Spots returns to earlier content. Each function takes a page's fingerprints, oldest first, and
+// names saves by their positions there.
+
+// The save `at` has the same content as the earlier save `to`.
+pub data Return { to: Size, at: Size }
+
+// Says that a fingerprint from before the save at `undone` came back after it.
+pub spec fn is_return_over(fingerprints: [Str], back: Return, undone: Int) -> Bool {
+  back.to < undone < back.at < fingerprints.size and fingerprints[back.to] == fingerprints[back.at]
+}
+
+// Says that `to` is the latest save before `at` with the same content.
+spec fn is_latest_match(fingerprints: [Str], to: Int, at: Int) -> Bool {
+  0 <= to < at < fingerprints.size
+    and fingerprints[to] == fingerprints[at]
+    and every between in to + 1..at { fingerprints[between] != fingerprints[at] }
+}
+
+// For each save, gives the return that left it undone, or none if it survived. A return that was
+// itself undone doesn't count, so an edit that was removed and then put back has survived.
+pub fn find_undoings(fingerprints: [Str]) -> List<Return?> {
+  claim result.size == fingerprints.size
+  claim every at, undoing in result {
+    if undoing is some(back) {
+      is_return_over(fingerprints, back, at) and result[back.at] is none
+    }
+  }
+
+  // A return that survives undoes everything since its content was last there.
+  claim every at in 0..result.size {
+    every to in 0..at {
+      if result[at] is none and is_latest_match(fingerprints, to, at) {
+        every between in to + 1..at { result[between] is not none }
+      }
+    }
+  }
+
+  // What the page says now is never called undone.
+  claim every at, fingerprint in fingerprints {
+    if fingerprint == fingerprints[fingerprints.size - 1] { result[at] is none }
+  }
+
+  // Walk back from the newest save, and jump over whatever each survivor undid.
+  matches = latest_matches(fingerprints)
+  var undoings = List<Return?>.filled(fingerprints.size, none), left = fingerprints.size
+  while left > 0 {
+    invariant 0 <= left <= undoings.size == fingerprints.size
+    invariant every at in 0..left { undoings[at] is none }
+    invariant every at, undoing in undoings {
+      if undoing is some(back) {
+        is_return_over(fingerprints, back, at) and undoings[back.at] is none
+      }
+    }
+
+    invariant every at in left..undoings.size {
+      if undoings[at] is none and matches[at] is some(to) {
+        every between in to + 1..at { undoings[between] is not none }
+      }
+    }
+
+    invariant every at, fingerprint in fingerprints {
+      if fingerprint == fingerprints[fingerprints.size - 1] {
+        undoings[at] is none and (at >= left or fingerprints[left - 1] == fingerprint)
+      }
+    }
+
+    survivor = left - 1
+    left = survivor
+    if matches[survivor] is some(to) {
+      undoings[to + 1..survivor].fill(Return { to, at: survivor })
+      left = to + 1
+    }
+  }
+
+  undoings
+}
+
+// For each save, gives the latest earlier one with the same content.
+fn latest_matches(fingerprints: [Str]) -> List<Size?> {
+  claim result.size == fingerprints.size
+  claim every at, found in result {
+    match found {
+      some(to) => is_latest_match(fingerprints, to, at)
+      none => every earlier in 0..at { fingerprints[earlier] != fingerprints[at] }
+    }
+  }
+
+  var latest = Map<Text, Size>(), matches = List<Size?>()
+  for at, fingerprint in fingerprints {
+    invariant matches.size == at
+    invariant every earlier in 0..at {
+      latest.get(fingerprints[earlier]) is some(last) and earlier <= last
+    }
+
+    invariant every seen, last in latest { last < at and fingerprints[last] == seen }
+    invariant every done, found in matches {
+      match found {
+        some(to) => is_latest_match(fingerprints, to, done)
+        none => every earlier in 0..done { fingerprints[earlier] != fingerprints[done] }
+      }
+    }
+
+    matches.push(latest.put(fingerprint, at))
+  }
+
+  matches
+}

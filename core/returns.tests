@@ -1,0 +1,31 @@
+// Each letter is a fingerprint. The result has a dot for a save that survived, and otherwise the
+// position of the save that undid it.
+fn fates(history: Str) -> Text {
+  find_undoings(letters(history))
+    .map(undoing => {
+      if undoing is some(back) { "{back.at}" } else { "." }
+    })
+    .join("")
+}
+
+fn letters(history: Str) -> List<Str> { List.filled_by(history.size, at => history[at..at + 1]) }
+
+test fates {
+  ""      => ""
+  "abc"   => "..."
+  "aba"   => ".2."
+  "abcda" => ".444."
+  "abacb" => "..44."
+  "abaca" => ".2.4."
+  "abcba" => ".444."
+}
+
+test "an edit that's put back has survived, and its removal is undone" {
+  expect fates("abab") == "..3."
+  expect fates("ababa") == ".2.4."
+}
+
+test "a save that changes nothing undoes nothing" {
+  expect fates("aab") == "..."
+  expect fates("abaa") == ".2.."
+}
