@@ -1,0 +1,77 @@
+// Folds consecutive saves by one editor into runs.
+
+import ./feed { ByteCount, Revision, Save }
+
+// The save `by` brought back the content of the save `back_to`.
+pub data Undo { by: Revision, back_to: Revision }
+
+// Consecutive saves by one editor, which all survived or were all undone together.
+pub data Run {
+  editor: Text,
+  revisions: List<Revision>,  // Oldest first.
+  size: ByteCount,  // The page's size after the last of them.
+  size_change: Int?,  // This is none if the parent of the first isn't known.
+  is_after_gap: Bool,  // An earlier save of the page is known, but the parent of the first isn't.
+  undone: Undo?,
+}
+
+// Says that the revisions are all one editor's, and that each is the parent of the next.
+pub spec fn is_unbroken(revisions: [Revision], editor: Str, saves: Map<Revision, Save>) -> Bool {
+  revisions.size > 0 and every at, revision in revisions {
+    saves.get(revision) is some(save)
+      and save.editor == editor
+      and (at == 0 or save.parent == revisions[at - 1])
+  }
+}
+
+// Folds some of a page's revisions, which are in order. `oldest` is the first that's known of all.
+pub fn fold(
+  revisions: [Revision],
+  saves: Map<Revision, Save>,
+  undone: Map<Revision, Undo>,
+  oldest: Revision?,
+) -> List<Run> {
+  proved require every revision in revisions { saves.has(revision) }
+  claim result.flat_map(run => run.revisions) == revisions
+  claim every run in result { is_unbroken(run.revisions, run.editor, saves) }
+  claim every run in result {
+    every revision in run.revisions { undone.get(revision) == run.undone }
+  }
+
+  var runs = List<Run>()
+  for at, revision in revisions {
+    invariant runs.flat_map(run => run.revisions) == revisions[..at]
+    invariant every run in runs { is_unbroken(run.revisions, run.editor, saves) }
+    invariant every run in runs {
+      every each in run.revisions { undone.get(each) == run.undone }
+    }
+
+    save = saves[revision]
+    undo = undone.get(revision)
+    if edit runs.last() is some(run) and run.is_continued_by(save, undo) {
+      run.extend(revision, save)
+    } else {
+      size_before = if save.parent is some(parent) { saves.get(parent)?.size } else { 0 }
+      runs.push(Run {
+        editor: save.editor,
+        revisions: [revision],
+        size: save.size,
+        size_change: size_before.map(size => save.size - size),
+        is_after_gap: size_before is none and revision != oldest,
+        undone: undo,
+      })
+    }
+  }
+
+  runs
+}
+
+fn Run.is_continued_by(self, save: Save, undo: Undo?) -> Bool {
+  save.parent == @revisions.last() and save.editor == @editor and undo == @undone
+}
+
+fn Run.extend(edit self, revision: Revision, save: Save) {
+  @revisions.push(revision)
+  @size_change = @size_change.map(change => change + (save.size - @size))
+  @size = save.size
+}
