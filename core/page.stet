@@ -1,0 +1,71 @@
+// Keeps one page's saves, and which of them have been digested.
+
+import ./digest { Digest }
+import ./feed { Revision, Save }
+
+pub type Status = unknown | waiting | digested(Moment)
+
+// `conflicting` is a replay whose other fields differ from the first line's, which stands.
+pub type Arrival = accepted | replayed | conflicting
+
+pub type Page {
+  pub readonly saves: Map<Revision, Save>,
+  digested_at: Map<Revision, Moment>,
+  pub readonly active_at: Moment?,  // When a save last arrived, or none if no save is waiting.
+}
+  claim every revision, _ in @digested_at { @saves.has(revision) }
+  claim (@active_at is none) == every revision, _ in @saves { @digested_at.has(revision) }
+
+pub fn Page.new() -> Page { Page { saves: Map(), digested_at: Map(), active_at: none } }
+
+pub spec fn Page.status(self, revision: Revision) -> Status {
+  if not @saves.has(revision) { return :unknown }
+  if @digested_at.get(revision) is some(at) { :digested(at) } else { :waiting }
+}
+
+pub fn Page.add(edit self, revision: Revision, take save: Save, now: Moment) -> Arrival {
+  claim (result is :accepted) == ((old self).status(revision) is :unknown)
+  claim if result is :accepted {
+    @status(revision) is :waiting and @saves.get(revision) == save and @active_at == now
+  } else {
+    identical(self, old self)
+  }
+
+  claim every other: Revision {
+    other == revision or @status(other) == (old self).status(other)
+  }
+
+  if @saves.get(revision) is some(first) {
+    return if first == save { :replayed } else { :conflicting }
+  }
+
+  @saves[revision] = save
+  @active_at = now
+  :accepted
+}
+
+// Digests the saves that are waiting.
+pub fn Page.end_episode(edit self, title: Str, now: Moment) -> Digest {
+  claim result.page == title and @active_at is none
+  claim every revision: Revision {
+    if (old self).status(revision) is :waiting {
+      result.count_of(revision) == 1 and @status(revision) == :digested(now)
+    } else {
+      result.count_of(revision) == 0 and @status(revision) == (old self).status(revision)
+    }
+  }
+
+  episode = Set.of(@saves.keys().filter(revision => not @digested_at.has(revision)))
+  prove every revision: Revision { episode.has(revision) == (@status(revision) is :waiting) }
+  for revision in episode {
+    invariant every each: Revision {
+      is_done = episode.has(each) and not _rest.has(each)
+      @digested_at.get(each) == if is_done { now } else { (old @digested_at).get(each) }
+    }
+
+    @digested_at[revision] = now
+  }
+
+  @active_at = none
+  digest.summarize(title, @saves, episode)
+}

@@ -1,0 +1,69 @@
+import ./core/samples { line, runs_of }
+
+fn minute(count: Int) -> Moment { Moment.epoch() + count * 1m }
+
+fn Digester.save(edit self, title: Str, fields: Str, at: Int) -> ignorable Arrival {
+  @push(line(title, fields), minute(at))
+}
+
+// The title and the runs of each page that's quiet.
+fn Digester.poll(edit self, at: Int) -> List<Text> {
+  var digests = List<Text>()
+  while @next_quiet(minute(at)) is some(digest) {
+    digests.push("{digest.page}: {runs_of(digest).join("; ")}")
+  }
+
+  digests
+}
+
+test "each page is digested once it's quiet" {
+  var digester = Digester.new(10m)
+  digester.save("Tea", "3 1 ann 20 b", at: 0)
+  digester.save("Milk", "2 0 bo 5 a", at: 1)
+  digester.save("Tea", "1 0 ann 10 a", at: 5)
+  expect digester.poll(at: 10) == []
+  expect digester.poll(at: 11) == ["Milk: bo [2]"]
+  expect digester.poll(at: 14) == []
+  expect digester.poll(at: 15) == ["Tea: ann [1, 3]"]
+  expect digester.poll(at: 99) == []
+}
+
+test "a replay is in no second digest, and doesn't keep its page active" {
+  var digester = Digester.new(10m)
+  expect digester.save("Tea", "1 0 ann 10 a", at: 0) == :accepted
+  expect digester.save("Tea", "1 0 ann 10 a", at: 9) == :replayed
+  expect digester.poll(at: 10) == ["Tea: ann [1]"]
+  expect digester.save("Tea", "1 0 ann 10 a", at: 11) == :replayed
+  expect digester.poll(at: 30) == []
+}
+
+test "where two lines for a revision differ, the first stands" {
+  var digester = Digester.new(10m)
+  digester.save("Tea", "1 0 ann 10 a", at: 0)
+  expect digester.save("Tea", "1 0 bo 10 a", at: 0) == :conflicting
+  expect digester.poll(at: 10) == ["Tea: ann [1]"]
+}
+
+test "a save that comes after its neighbors' digest gets its own" {
+  var digester = Digester.new(10m)
+  digester.save("Tea", "1 0 ann 10 a", at: 0)
+  digester.save("Tea", "3 2 ann 10 a", at: 0)
+  expect digester.poll(at: 10) == ["Tea: ann [1]; gap, ann [3]"]
+  digester.save("Tea", "2 1 vic 0 b", at: 11)
+  expect digester.poll(at: 21) == ["Tea: vic [2] undone by 3 to 1"]
+}
+
+test "one time far in the future holds up only its own page, which a flush digests" {
+  var digester = Digester.new(10m)
+  digester.save("Tea", "1 0 ann 10 a", at: 1_000_000_000)
+  digester.save("Milk", "2 0 bo 5 a", at: 0)
+  expect digester.poll(at: 10) == ["Milk: bo [2]"]
+  expect digester.next_waiting(minute(10))?.page == "Tea"
+  expect digester.next_waiting(minute(10)) is none
+}
+
+test "a bad line changes nothing" {
+  var digester = Digester.new(0s)
+  expect digester.save("Tea", "1 0 ann ten a", at: 0) fails :bad_size
+  expect digester.poll(at: 0) == []
+}
