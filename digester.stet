@@ -3,15 +3,18 @@
 import sorted { SortedMap }
 import ./core/digest { Digest }
 import ./core/feed { BadLine, Line, Revision }
-import ./core/page { Arrival, Page, Status }
+import ./core/page { Arrival, Page, Status, is_kept_or_expired }
 
 pub type Period = Duration where it >= 0s
 
 pub type Digester {
   quiet: Period,
+  memory: Period,
   pages: Map<Text, Page>,
   active: SortedMap<(Moment, Text), ()>,  // The pages with saves waiting, longest quiet first.
+  digested: Heap<(Moment, Text)>,  // The time and the page of each digest that's still remembered.
 }
+  claim every method { @quiet == old @quiet and @memory == old @memory }
   claim @active.is_valid()
   claim every title, page in @pages {
     if page.active_at is some(at) { @active.has((at, title)) }
@@ -28,6 +31,33 @@ spec fn Digester.is_quiet(self, title: Text, now: Moment) -> Bool {
   @active_at(title) is some(at) and now - at >= @quiet
 }
 
+// Says that the line was accepted just if its revision was unknown, and that if so, the revision is
+// now waiting and its page is active. Nothing else has changed, except by expiring.
+spec fn is_pushed(
+  line: Line,
+  arrival: Arrival,
+  before: Digester,
+  after: Digester,
+  now: Moment,
+) -> Bool {
+  (arrival is :accepted) == (before.status(line.page, line.revision) is :unknown)
+    and every title: Text {
+      is_new = arrival is :accepted and title == line.page
+      after.active_at(title) == (if is_new { now } else { before.active_at(title) })
+        and every revision: Revision {
+          was = before.status(title, revision)
+          status = after.status(title, revision)
+          if arrival is not :accepted {
+            status == was
+          } else if is_new and revision == line.revision {
+            status is :waiting
+          } else {
+            is_kept_or_expired(was, status, now, before.memory)
+          }
+        }
+    }
+}
+
 // Says that the digest lists each waiting revision of its page once, and no other, and that just
 // those went from waiting to digested.
 spec fn is_digested(digest: Digest, before: Digester, after: Digester, now: Moment) -> Bool {
@@ -35,22 +65,36 @@ spec fn is_digested(digest: Digest, before: Digester, after: Digester, now: Mome
     digest.count_of(revision) == Int(before.status(digest.page, revision) is :waiting)
       and every title: Text {
         was = before.status(title, revision)
-        after.status(title, revision)
-          == if title == digest.page and was is :waiting { :digested(now) } else { was }
+        after.active_at(title)
+            == (if title == digest.page { none } else { before.active_at(title) })
+          and after.status(title, revision)
+            == if title == digest.page and was is :waiting { :digested(now) } else { was }
       }
   }
 }
 
-// A page is quiet once no new save has arrived for `quiet`.
-export fn Digester.new(quiet: Period) -> Digester {
-  claim result.quiet == quiet and result.pages.is_empty()
+// A page is quiet once no new save has arrived for `quiet`. A save is remembered for at least
+// `memory` after its digest, so that a replay of it, or a return to its content, is recognized.
+export fn Digester.new(quiet: Period, memory: Period) -> Digester {
+  claim result.quiet == quiet and result.memory == memory and result.pages.is_empty()
 
-  Digester { quiet, pages: Map(), active: SortedMap.new() }
+  Digester { quiet, memory, pages: Map(), active: SortedMap.new(), digested: Heap() }
 }
 
 // Takes one line of the feed. A line that's refused or replayed changes nothing.
-export fn Digester.push(edit self, line: [u8], now: Moment) -> Arrival fails BadLine {
-  @add(feed.parse(line), now)
+export fn Digester.push(edit self, bytes: [u8], now: Moment) -> Arrival fails BadLine {
+  claim if feed.parse(bytes) returns line {
+    succeeds and is_pushed(line, result, old self, self, now)
+  } else {
+    fails and identical(self, old self)
+  }
+
+  arrival = @add(feed.parse(bytes), now)
+
+  // Only a new save makes old ones expire. So the replay that follows a long outage finds all that
+  // was remembered when the feed stopped.
+  if arrival is :accepted { @forget(now) }
+  arrival
 }
 
 fn Digester.add(edit self, take line: Line, now: Moment) -> Arrival {
@@ -79,6 +123,41 @@ fn Digester.add(edit self, take line: Line, now: Moment) -> Arrival {
   arrival
 }
 
+fn Digester.forget(edit self, now: Moment) {
+  claim has_only_expired(old self, self, now)
+
+  while @digested.peek() is some((at, _)) and now - at > @memory {
+    invariant has_only_expired(old self, self, now)
+
+    (_, title) = @digested.pop(is_earlier) else panic("the heap has a first item")
+    @forget_on_page(title, now)
+  }
+}
+
+fn Digester.forget_on_page(edit self, title: Text, now: Moment) {
+  claim has_only_expired(old self, self, now)
+
+  // The page is gone if this digest expired along with an earlier one.
+  edit page = @pages.get(title) else return
+  page.forget(now, @memory)
+  if page.saves.is_empty() { @pages.swap_remove(title) }
+}
+
+spec fn has_only_expired(before: Digester, after: Digester, now: Moment) -> Bool {
+  every title: Text {
+    after.active_at(title) == before.active_at(title) and every revision: Revision {
+      is_kept_or_expired(
+        before.status(title, revision),
+        after.status(title, revision),
+        now,
+        before.memory,
+      )
+    }
+  }
+}
+
+fn is_earlier(a: (Moment, Text), b: (Moment, Text)) -> Bool { a.0 < b.0 }
+
 // Digests the page that has been quiet for longest, or returns none if no page is quiet.
 export fn Digester.next_quiet(edit self, now: Moment) -> Digest? {
   claim match result {
@@ -105,5 +184,6 @@ export fn Digester.next_waiting(edit self, now: Moment) -> Digest? {
   }
 
   (_, title) = (try @active.pop_first()).key
+  @digested.push((now, title), is_earlier)
   @pages[title].end_episode(title, now)
 }

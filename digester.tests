@@ -17,7 +17,7 @@ fn Digester.poll(edit self, at: Int) -> List<Text> {
 }
 
 test "each page is digested once it's quiet" {
-  var digester = Digester.new(10m)
+  var digester = Digester.new(quiet: 10m, memory: 1h)
   digester.save("Tea", "3 1 ann 20 b", at: 0)
   digester.save("Milk", "2 0 bo 5 a", at: 1)
   digester.save("Tea", "1 0 ann 10 a", at: 5)
@@ -29,7 +29,7 @@ test "each page is digested once it's quiet" {
 }
 
 test "a replay is in no second digest, and doesn't keep its page active" {
-  var digester = Digester.new(10m)
+  var digester = Digester.new(quiet: 10m, memory: 1h)
   expect digester.save("Tea", "1 0 ann 10 a", at: 0) == :accepted
   expect digester.save("Tea", "1 0 ann 10 a", at: 9) == :replayed
   expect digester.poll(at: 10) == ["Tea: ann [1]"]
@@ -38,14 +38,14 @@ test "a replay is in no second digest, and doesn't keep its page active" {
 }
 
 test "where two lines for a revision differ, the first stands" {
-  var digester = Digester.new(10m)
+  var digester = Digester.new(quiet: 10m, memory: 1h)
   digester.save("Tea", "1 0 ann 10 a", at: 0)
   expect digester.save("Tea", "1 0 bo 10 a", at: 0) == :conflicting
   expect digester.poll(at: 10) == ["Tea: ann [1]"]
 }
 
 test "a save that comes after its neighbors' digest gets its own" {
-  var digester = Digester.new(10m)
+  var digester = Digester.new(quiet: 10m, memory: 1h)
   digester.save("Tea", "1 0 ann 10 a", at: 0)
   digester.save("Tea", "3 2 ann 10 a", at: 0)
   expect digester.poll(at: 10) == ["Tea: ann [1]; gap, ann [3]"]
@@ -54,7 +54,7 @@ test "a save that comes after its neighbors' digest gets its own" {
 }
 
 test "one time far in the future holds up only its own page, which a flush digests" {
-  var digester = Digester.new(10m)
+  var digester = Digester.new(quiet: 10m, memory: 1h)
   digester.save("Tea", "1 0 ann 10 a", at: 1_000_000_000)
   digester.save("Milk", "2 0 bo 5 a", at: 0)
   expect digester.poll(at: 10) == ["Milk: bo [2]"]
@@ -63,7 +63,36 @@ test "one time far in the future holds up only its own page, which a flush diges
 }
 
 test "a bad line changes nothing" {
-  var digester = Digester.new(0s)
+  var digester = Digester.new(quiet: 0s, memory: 1h)
   expect digester.save("Tea", "1 0 ann ten a", at: 0) fails :bad_size
   expect digester.poll(at: 0) == []
+}
+
+test "a save is remembered for a time after its digest, and then frees its page" {
+  var digester = Digester.new(quiet: 10m, memory: 1h)
+  digester.save("Tea", "1 0 ann 10 a", at: 0)
+  expect digester.poll(at: 10) == ["Tea: ann [1]"]
+  digester.save("Milk", "2 0 bo 5 a", at: 70)
+  expect digester.save("Tea", "1 0 ann 10 a", at: 70) == :replayed
+  digester.save("Milk", "3 2 bo 6 b", at: 71)
+  expect digester.pages.keys() == ["Milk"] and digester.digested.is_empty()
+}
+
+test "a save that's waiting is never forgotten" {
+  var digester = Digester.new(quiet: 10m, memory: 1h)
+  digester.save("Tea", "1 0 ann 10 a", at: 0)
+  expect digester.poll(at: 10) == ["Tea: ann [1]"]
+  digester.save("Tea", "2 1 vic 0 b", at: 11)
+  digester.save("Tea", "3 2 bo 10 a", at: 500)
+  expect digester.poll(at: 510) == ["Tea: vic [2]; bo [3]"]  // Nothing is left to return to.
+}
+
+test "the replay after an outage is recognized, however long the outage was" {
+  var digester = Digester.new(quiet: 10m, memory: 1h)
+  digester.save("Tea", "1 0 ann 10 a", at: 0)
+  digester.save("Milk", "2 0 bo 5 a", at: 0)
+  expect digester.poll(at: 10).size == 2
+  expect digester.poll(at: 9000) == []
+  expect digester.save("Tea", "1 0 ann 10 a", at: 9000) == :replayed
+  expect digester.save("Milk", "2 0 bo 5 a", at: 9000) == :replayed
 }

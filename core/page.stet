@@ -69,3 +69,20 @@ pub fn Page.end_episode(edit self, title: Str, now: Moment) -> Digest {
   @active_at = none
   digest.summarize(title, @saves, episode)
 }
+
+// Says that the status is as it was, unless a save was forgotten more than `memory` after its
+// digest.
+pub spec fn is_kept_or_expired(was: Status, status: Status, now: Moment, memory: Duration) -> Bool {
+  status == was or (status is :unknown and was is :digested(at) and now - at > memory)
+}
+
+// Forgets the saves that were digested more than `memory` ago.
+pub fn Page.forget(edit self, now: Moment, memory: Duration) {
+  claim @active_at == old @active_at
+  claim every revision: Revision {
+    is_kept_or_expired((old self).status(revision), @status(revision), now, memory)
+  }
+
+  @saves.retain((revision, _) => not (@digested_at.get(revision) is some(at) and now - at > memory))
+  @digested_at.retain((revision, _) => @saves.has(revision))
+}
