@@ -1,5 +1,6 @@
 // Makes the digest of one episode on a page.
 
+import ./disputes { Dispute, Reversal }
 import ./feed { Revision, Save }
 import ./order
 import ./returns
@@ -7,7 +8,9 @@ import ./runs { Run, Undo }
 
 pub data Digest {
   page: Text,
-  runs: List<Run>,  // Oldest first. Each of the episode's revisions is in one of them.
+  runs: List<Run>,            // Oldest first. Each of the episode's revisions is in one of them.
+  reversals: List<Reversal>,  // Those that the episode's saves made, oldest first.
+  disputes: List<Dispute>,    // Those that the episode's reversals began or carried on.
 }
 
 // How many times the digest lists a revision.
@@ -27,6 +30,24 @@ pub spec fn is_undone(
     and any at, each in history {
       each == revision and history[..at].has(undo.back_to) and history[at + 1..].has(undo.by)
     }
+}
+
+// Says that a save by `editor` brought back a fingerprint from before a save by `other`.
+pub spec fn has_undone(
+  editor: Text,
+  other: Text,
+  history: [Revision],
+  saves: Map<Revision, Save>,
+) -> Bool {
+  any to in 0..history.size {
+    any undone in to + 1..history.size {
+      any at in undone + 1..history.size {
+        content_of(history[to], saves) == content_of(history[at], saves)
+          and saves.get(history[at])?.editor == editor
+          and saves.get(history[undone])?.editor == other
+      }
+    }
+  }
 }
 
 pub spec fn content_of(revision: Revision, saves: Map<Revision, Save>) -> Text? {
@@ -54,10 +75,22 @@ pub fn summarize(page: Str, saves: Map<Revision, Save>, episode: Set<Revision>) 
     }
   }
 
+  claim every dispute in result.disputes {
+    dispute.first != dispute.second
+      and has_undone(dispute.first, dispute.second, order.repair(saves), saves)
+      and has_undone(dispute.second, dispute.first, order.repair(saves), saves)
+  }
+
   history = order.repair(saves)
   new_revisions = history.filter(revision => episode.has(revision))
   undone = find_undone(history, saves)
-  Digest { page, runs: runs.fold(new_revisions, saves, undone, history.first()) }
+  reversals = find_reversals(history, saves)
+  Digest {
+    page,
+    runs: runs.fold(new_revisions, saves, undone, history.first()),
+    reversals: reversals.filter(reversal => episode.has(reversal.revision)),
+    disputes: disputes.find(reversals, episode),
+  }
 }
 
 fn find_undone(history: [Revision], saves: Map<Revision, Save>) -> Map<Revision, Undo> {
@@ -76,4 +109,19 @@ fn find_undone(history: [Revision], saves: Map<Revision, Save>) -> Map<Revision,
   }
 
   undone
+}
+
+fn find_reversals(history: [Revision], saves: Map<Revision, Save>) -> List<Reversal> {
+  proved require every revision in history { saves.has(revision) }
+  claim every reversal in result {
+    every other in reversal.reversed { has_undone(reversal.editor, other, history, saves) }
+  }
+
+  fingerprints = history.map(revision => saves[revision].fingerprint[..])
+  returns.find_removals(fingerprints).map(removal => Reversal {
+    revision: history[removal.back.at],
+    editor: saves[history[removal.back.at]].editor,
+    back_to: history[removal.back.to],
+    reversed: Set.of(removal.removed.map(at => saves[history[at]].editor)).into_list(),
+  })
 }

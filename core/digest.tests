@@ -49,3 +49,25 @@ test "the largest sizes don't overflow" {
   digest = digest_of(["1 0 ann {most} a", "2 1 bo 0 b", "3 2 bo {most} c", "4 3 bo 0 d"])
   expect digest.runs.map(run => run.size_change) == [most, -most]
 }
+
+test "a reversal names each editor that it reversed once" {
+  digest = digest_of(["1 0 ann 1 a", "2 1 vic 1 b", "3 2 cy 1 c", "4 3 vic 1 d", "5 4 bo 1 a"])
+  expect digest.reversals
+    == [Reversal { revision: 5, editor: "bo", back_to: 1, reversed: ["vic", "cy"] }]
+}
+
+const edit_war: List<Text> = [
+  "1 0 cy 1 a", "2 1 ann 1 b", "3 2 bo 1 a", "4 3 ann 1 b", "5 4 bo 1 a",
+]
+
+fn edit_war_then(more: [Str]) -> List<Str> { edit_war.map(save => save[..]) + more }
+
+test "a dispute is followed from one episode to the next" {
+  digest = digest_of(edit_war_then([]), earlier: each(0..=4))
+  expect digest.disputes == [Dispute { first: "ann", second: "bo", reversals: 3 }]
+}
+
+test "a dispute that has stopped isn't reported again" {
+  digest = digest_of(edit_war_then(["6 5 ann 1 c"]), earlier: 5)
+  expect digest.reversals == [] and digest.disputes == []
+}

@@ -75,6 +75,36 @@ pub fn find_undoings(fingerprints: [Str]) -> List<Return?> {
   undoings
 }
 
+// A return, and the saves whose changes it took off the page when it was made.
+pub data Removal { back: Return, removed: List<Size> }
+
+// Lists each return that changed the page, whether or not it survived. A save is only removed once,
+// by the first return that passes over it, and one that changed nothing is never removed.
+pub fn find_removals(fingerprints: [Str]) -> List<Removal> {
+  claim every removal in result { is_real(removal, fingerprints) }
+
+  var standing = List<Size>(), removals = List<Removal>()
+  for at, found in latest_matches(fingerprints) {
+    invariant every each in standing { each < at }
+    invariant every removal in removals { is_real(removal, fingerprints) }
+
+    if found is some(to) {
+      if to == at - 1 { continue }
+      kept = standing.find_last_where(each => each <= to).map(last => last + 1) else 0
+      removals.push(Removal { back: Return { to, at }, removed: standing.split_off(kept) })
+    }
+
+    standing.push(at)
+  }
+
+  removals
+}
+
+pub spec fn is_real(removal: Removal, fingerprints: [Str]) -> Bool {
+  is_latest_match(fingerprints, removal.back.to, removal.back.at)
+    and every at in removal.removed { is_return_over(fingerprints, removal.back, at) }
+}
+
 // For each save, gives the latest earlier one with the same content.
 fn latest_matches(fingerprints: [Str]) -> List<Size?> {
   claim result.size == fingerprints.size

@@ -29,3 +29,16 @@ test "a save that changes nothing undoes nothing" {
   expect fates("aab") == "..."
   expect fates("abaa") == ".2.."
 }
+
+// Each return's position, with the positions of the saves that it removed.
+fn removals(history: Str) -> List<(Size, List<Size>)> {
+  find_removals(letters(history)).map(removal => (removal.back.at, removal.removed))
+}
+
+test removals {
+  "aab"   => []
+  "abca"  => [(3, [1, 2])]
+  "ababa" => [(2, [1]), (3, [2]), (4, [3])]
+  "abcba" => [(3, [2]), (4, [1, 3])]
+  "abba"  => [(3, [1])]
+}
