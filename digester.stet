@@ -187,3 +187,6 @@ export fn Digester.next_waiting(edit self, now: Moment) -> Digest? {
   @digested.push((now, title), is_earlier)
   @pages[title].end_episode(title, now)
 }
+
+// Says why a line was refused.
+export fn explain(problem: BadLine) -> Str { problem.message }

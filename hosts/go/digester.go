@@ -1,0 +1,187 @@
+// Package digester condenses an encyclopedia's edit feed into a digest for each episode on a page.
+//
+// The rules are all in the Stet library. This package only carries values to it and back.
+package digester
+
+// #cgo LDFLAGS: ${SRCDIR}/lib/libdigester.a
+// #include <stdlib.h>
+// #include "lib/digester.h"
+//
+// typedef struct {
+//   digester_Heap heap;
+//   digester_Digester handle;
+//   digester_DigestOrNone next;
+// } state;
+import "C"
+
+import (
+	_ "embed"
+	"errors"
+	"fmt"
+	"runtime"
+	"sync"
+	"time"
+	"unsafe"
+)
+
+// Go's build cache doesn't look at an archive in LDFLAGS, so this makes it notice a new library.
+//
+//go:embed lib/libdigester.a
+var _ string
+
+var (
+	// ErrBadLine is wrapped by the error for a line that can't be read. The Digester carries on.
+	ErrBadLine = errors.New("bad line")
+	// ErrClosed is the error for a call after Close.
+	ErrClosed = errors.New("the digester is closed")
+)
+
+// Arrival says what became of a line.
+type Arrival int
+
+const (
+	// Accepted means that the revision is new, and will be in its page's next digest.
+	Accepted Arrival = iota + 1
+	// Replayed means that the same line came before.
+	Replayed
+	// Conflicting means that the revision came before with other fields. The first line stands.
+	Conflicting
+)
+
+var arrivals = [...]Arrival{
+	C.digester_Arrival_accepted:    Accepted,
+	C.digester_Arrival_replayed:    Replayed,
+	C.digester_Arrival_conflicting: Conflicting,
+}
+
+// A Digester follows one feed. Any number of goroutines may use it at once.
+type Digester struct {
+	mutex sync.Mutex
+	state *C.state // This is in C's memory, since the library keeps pointers to its heap.
+}
+
+// New returns a Digester, which has to be closed. A page is quiet once no new save has arrived for
+// quiet. A save is remembered for at least memory after its digest, so that a replay of it, or a
+// return to its content, is recognized.
+func New(quiet, memory time.Duration) (*Digester, error) {
+	if quiet < 0 || memory < 0 {
+		return nil, errors.New("quiet and memory can't be negative")
+	}
+	d := &Digester{state: (*C.state)(C.calloc(1, C.sizeof_state))}
+	if d.state == nil {
+		return nil, errors.New("out of memory")
+	}
+	err := call(func() C.digester_TryStatus {
+		return C.digester_try_Digester_new(&d.state.heap, duration(quiet), duration(memory), &d.state.handle)
+	})
+	if err != nil {
+		d.Close()
+		return nil, err
+	}
+	return d, nil
+}
+
+// Push takes one line, which arrived at now. It has a page, revision, parent revision, editor, size
+// and fingerprint, with tabs between them.
+func (d *Digester) Push(line string, now time.Time) (Arrival, error) {
+	at, err := moment(now)
+	if err != nil {
+		return 0, err
+	}
+	d.mutex.Lock()
+	defer d.mutex.Unlock()
+	if d.state == nil {
+		return 0, ErrClosed
+	}
+
+	bytes := C.digester_Bytes{data: (*C.uint8_t)(unsafe.StringData(line)), size: C.size_t(len(line))}
+	var result C.digester_ArrivalOrBadLine
+	err = call(func() C.digester_TryStatus {
+		return C.digester_try_Digester_push(&d.state.heap, &d.state.handle, bytes, at, &result)
+	})
+	if err != nil {
+		return 0, err
+	}
+	code := result.anon0[0] // Both members of the union are one byte.
+	if result.kind == C.digester_ArrivalOrBadLine_failed {
+		reason := C.digester_explain(C.digester_BadLine(code))
+		return 0, fmt.Errorf("%w: %s", ErrBadLine, C.GoStringN(reason.data, C.int(reason.size)))
+	}
+	return arrivals[code], nil
+}
+
+// Poll returns a digest for each page that's quiet at now, longest quiet first.
+func (d *Digester) Poll(now time.Time) ([]Digest, error) {
+	return d.drain(now, func(s *C.state, at C.digester_Moment) C.digester_TryStatus {
+		return C.digester_try_Digester_next_quiet(&s.heap, &s.handle, at, &s.next)
+	})
+}
+
+// Flush returns a digest for each page that has saves waiting, whether or not it's quiet.
+func (d *Digester) Flush(now time.Time) ([]Digest, error) {
+	return d.drain(now, func(s *C.state, at C.digester_Moment) C.digester_TryStatus {
+		return C.digester_try_Digester_next_waiting(&s.heap, &s.handle, at, &s.next)
+	})
+}
+
+// Close frees the Digester. Call Flush first, or the saves that are waiting are in no digest.
+func (d *Digester) Close() {
+	d.mutex.Lock()
+	defer d.mutex.Unlock()
+	if d.state != nil {
+		C.digester_free_heap(&d.state.heap)
+		C.free(unsafe.Pointer(d.state))
+		d.state = nil
+	}
+}
+
+// drain calls next until it gives no digest. On an error it still returns the digests so far, since
+// they won't be made again.
+func (d *Digester) drain(now time.Time, next func(*C.state, C.digester_Moment) C.digester_TryStatus) ([]Digest, error) {
+	at, err := moment(now)
+	if err != nil {
+		return nil, err
+	}
+	d.mutex.Lock()
+	defer d.mutex.Unlock()
+	s := d.state
+	if s == nil {
+		return nil, ErrClosed
+	}
+
+	var digests []Digest
+	for {
+		err := call(func() C.digester_TryStatus { return next(s, at) })
+		if err != nil || !s.next.is_some {
+			return digests, err
+		}
+		digests = append(digests, goDigest(&s.next.value))
+		err = call(func() C.digester_TryStatus { return C.digester_try_drop_DigestOrNone(&s.heap, &s.next) })
+		if err != nil {
+			return digests, err
+		}
+	}
+}
+
+// call reports a call that the library stopped, as it does when memory runs out. That loses the
+// Digester's state, so its later calls fail too.
+func call(try func() C.digester_TryStatus) error {
+	// The reason for a stop belongs to the thread.
+	runtime.LockOSThread()
+	defer runtime.UnlockOSThread()
+	if try() != C.digester_RETURNED {
+		return fmt.Errorf("the digester has stopped: %s", C.GoString(C.digester_stopped()))
+	}
+	return nil
+}
+
+// moment refuses a time that's out of the library's range, which would otherwise stop the call.
+func moment(t time.Time) (C.digester_Moment, error) {
+	const mostSeconds = (1 << 59) / 1_000_000
+	if seconds := t.Unix(); seconds <= -mostSeconds || seconds >= mostSeconds {
+		return 0, fmt.Errorf("%v is more than 18,000 years from 1970", t)
+	}
+	return C.digester_Moment(t.UnixMicro()), nil
+}
+
+func duration(d time.Duration) C.digester_Duration { return C.digester_Duration(d.Microseconds()) }

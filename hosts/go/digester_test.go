@@ -1,0 +1,144 @@
+package digester
+
+import (
+	"errors"
+	"fmt"
+	"reflect"
+	"strings"
+	"sync"
+	"testing"
+	"time"
+)
+
+var start = time.Date(2027, 1, 7, 12, 0, 0, 0, time.UTC)
+
+func open(t *testing.T, quiet time.Duration) *Digester {
+	t.Helper()
+	d, err := New(quiet, time.Hour)
+	if err != nil {
+		t.Fatal(err)
+	}
+	t.Cleanup(d.Close)
+	return d
+}
+
+// push takes a line with spaces in place of its tabs.
+func push(t *testing.T, d *Digester, line string, want Arrival) {
+	t.Helper()
+	if got, err := d.Push(strings.ReplaceAll(line, " ", "\t"), start); got != want || err != nil {
+		t.Fatalf("%q gave %v and %v, not %v", line, got, err, want)
+	}
+}
+
+func TestEveryFieldReachesGo(t *testing.T) {
+	d := open(t, time.Minute)
+	for _, line := range []string{
+		"Café 17 16 bo 10 a", "Café 11 10 cy 10 a", "Café 13 12 zoë 25 b",
+		"Café 12 11 zoë 20 x", "Café 15 14 zoë 25 b", "Café 14 13 bo 10 a",
+	} {
+		push(t, d, line, Accepted)
+	}
+	push(t, d, "Café 11 10 cy 10 a", Replayed)
+	push(t, d, "Café 11 10 cy 10 z", Conflicting)
+	if early, err := d.Poll(start.Add(time.Minute - time.Microsecond)); early != nil || err != nil {
+		t.Fatalf("before the page was quiet, got %v and %v", early, err)
+	}
+
+	more, less := int64(15), int64(-15)
+	want := []Digest{{
+		Page: "Café",
+		Runs: []Run{
+			{Editor: "cy", Revisions: []int64{11}, Size: 10},
+			{Editor: "zoë", Revisions: []int64{12, 13}, Size: 25, SizeChange: &more, Undone: &Undo{By: 14, BackTo: 11}},
+			{Editor: "bo", Revisions: []int64{14}, Size: 10, SizeChange: &less},
+			{Editor: "zoë", Revisions: []int64{15}, Size: 25, SizeChange: &more, Undone: &Undo{By: 17, BackTo: 14}},
+			{Editor: "bo", Revisions: []int64{17}, Size: 10, AfterGap: true},
+		},
+		Reversals: []Reversal{
+			{Revision: 14, Editor: "bo", BackTo: 11, Reversed: []string{"zoë"}},
+			{Revision: 15, Editor: "zoë", BackTo: 13, Reversed: []string{"bo"}},
+			{Revision: 17, Editor: "bo", BackTo: 14, Reversed: []string{"zoë"}},
+		},
+		Disputes: []Dispute{{First: "bo", Second: "zoë", Reversals: 3}},
+	}}
+	got, err := d.Poll(start.Add(time.Minute))
+	d.Close() // The digests have to outlive the library's memory.
+	if err != nil || !reflect.DeepEqual(got, want) {
+		t.Fatalf("got %+v and %v, not %+v", got, err, want)
+	}
+}
+
+func TestBadInputLosesNothing(t *testing.T) {
+	d := open(t, time.Minute)
+	push(t, d, "Tea 1 0 ann 10 a", Accepted)
+	for line, want := range map[string]string{
+		"":                       "bad line: the line doesn't have six fields with tabs between them",
+		"T\xff\t2\t1\tann\t5\tb": "bad line: the line isn't UTF-8",
+		"Tea\t2\t1\tann\t5\t":    "bad line: the fingerprint is empty",
+	} {
+		if _, err := d.Push(line, start); !errors.Is(err, ErrBadLine) || err.Error() != want {
+			t.Errorf("%q gave %v", line, err)
+		}
+	}
+	if _, err := d.Push("Tea\t2\t1\tann\t5\tb", start.AddDate(20_000, 0, 0)); err == nil {
+		t.Error("a time out of range was accepted")
+	}
+	if _, err := d.Poll(start.AddDate(-30_000, 0, 0)); err == nil {
+		t.Error("a time out of range was accepted")
+	}
+	if got, err := d.Flush(start); err != nil || len(got) != 1 || len(got[0].Runs[0].Revisions) != 1 {
+		t.Errorf("got %+v and %v", got, err)
+	}
+}
+
+func TestMisuseIsAnError(t *testing.T) {
+	if _, err := New(-time.Second, time.Hour); err == nil {
+		t.Error("a negative quiet time was accepted")
+	}
+	d := open(t, time.Minute)
+	d.Close()
+	if _, err := d.Push("Tea\t1\t0\tann\t5\ta", start); err != ErrClosed {
+		t.Errorf("Push gave %v", err)
+	}
+	if _, err := d.Poll(start); err != ErrClosed {
+		t.Errorf("Poll gave %v", err)
+	}
+}
+
+func TestGoroutinesThatPushOneFeedGetEachRevisionOnce(t *testing.T) {
+	const goroutines, revisions, pages = 4, 2000, 50
+	d := open(t, 0)
+	var received [goroutines][]Digest
+	var group sync.WaitGroup
+	for g := range goroutines {
+		group.Add(1)
+		go func() {
+			defer group.Done()
+			for r := 1; r <= revisions; r++ {
+				_, pushErr := d.Push(fmt.Sprintf("p%d\t%d\t%d\tann\t5\tf%d", r%pages, r, max(r-pages, 0), r%3), start)
+				digests, pollErr := d.Poll(start)
+				if err := errors.Join(pushErr, pollErr); err != nil {
+					t.Error(err)
+				}
+				received[g] = append(received[g], digests...)
+			}
+		}()
+	}
+	group.Wait()
+
+	var times [revisions + 1]int
+	for _, digests := range received {
+		for _, digest := range digests {
+			for _, run := range digest.Runs {
+				for _, r := range run.Revisions {
+					times[r]++
+				}
+			}
+		}
+	}
+	for r := 1; r <= revisions; r++ {
+		if times[r] != 1 {
+			t.Fatalf("revision %d is in %d digests", r, times[r])
+		}
+	}
+}

@@ -1,0 +1,3 @@
+module digester
+
+go 1.22

@@ -1,0 +1,2 @@
+#include "lib/digester_rt.c"
+#include "lib/digester_try.c"
