@@ -1,0 +1,131 @@
+// Digest reads an edit feed from standard input, and prints each page's digest when it goes quiet.
+// When the feed ends, or at an interrupt, it prints the digests of the pages that are left.
+package main
+
+import (
+	"bufio"
+	"context"
+	"errors"
+	"flag"
+	"fmt"
+	"io"
+	"os"
+	"os/signal"
+	"syscall"
+	"time"
+
+	"digester"
+)
+
+func main() {
+	quiet := flag.Duration("quiet", 10*time.Minute, "how long a page goes without a save before its digest")
+	memory := flag.Duration("memory", 24*time.Hour, "how long a save is remembered after its digest")
+	flag.Parse()
+	if flag.NArg() > 0 {
+		fmt.Fprintln(os.Stderr, "digest: it takes no arguments, and reads the feed from standard input")
+		os.Exit(2)
+	}
+
+	ctx, stop := signal.NotifyContext(context.Background(), os.Interrupt, syscall.SIGTERM)
+	defer stop()
+	if err := follow(ctx, *quiet, *memory, os.Stdin, os.Stdout, os.Stderr); err != nil {
+		fmt.Fprintln(os.Stderr, "digest:", err)
+		os.Exit(1)
+	}
+}
+
+// follow carries on past a line that's bad or conflicting, and reports it to log.
+func follow(ctx context.Context, quiet, memory time.Duration, feed io.Reader, out, log io.Writer) error {
+	d, err := digester.New(quiet, memory)
+	if err != nil {
+		return err
+	}
+	defer d.Close()
+
+	// Lines are pushed from this goroutine, so that none can slip in after the last flush.
+	lines := make(chan string, 64)
+	var readErr error
+	go func() {
+		readErr = readLines(feed, lines)
+		close(lines)
+	}()
+	ticker := time.NewTicker(100 * time.Millisecond)
+	defer ticker.Stop()
+
+	emit := func(next func(time.Time) ([]digester.Digest, error)) error {
+		digests, err := next(time.Now())
+		return errors.Join(err, write(out, digests))
+	}
+	for number := 0; ; {
+		select {
+		case line, ok := <-lines:
+			if !ok {
+				return errors.Join(readErr, emit(d.Flush))
+			}
+			number++
+			arrival, err := d.Push(line, time.Now())
+			if errors.Is(err, digester.ErrBadLine) {
+				fmt.Fprintf(log, "line %d: %v\n", number, err)
+			} else if err != nil {
+				return err
+			} else if arrival == digester.Conflicting {
+				fmt.Fprintf(log, "line %d: an earlier line for this revision differs, and stands\n", number)
+			}
+		case <-ticker.C:
+			if err := emit(d.Poll); err != nil {
+				return err
+			}
+		case <-ctx.Done():
+			return emit(d.Flush)
+		}
+	}
+}
+
+func readLines(feed io.Reader, lines chan<- string) error {
+	reader := bufio.NewReader(feed)
+	for {
+		line, err := reader.ReadString('\n')
+		if err != nil && err != io.EOF {
+			return err // The line may have been cut short, so it isn't passed on.
+		}
+		if line != "" {
+			lines <- line
+		}
+		if err == io.EOF {
+			return nil
+		}
+	}
+}
+
+// write quotes titles and names, since anyone can choose them and they may hold control characters.
+func write(out io.Writer, digests []digester.Digest) error {
+	w := bufio.NewWriter(out)
+	for _, digest := range digests {
+		fmt.Fprintf(w, "%q\n", digest.Page)
+		for _, run := range digest.Runs {
+			writeRun(w, run)
+		}
+		for _, r := range digest.Reversals {
+			fmt.Fprintf(w, "  reversal  %q reversed %q in %d, back to %d\n", r.Editor, r.Reversed, r.Revision, r.BackTo)
+		}
+		for _, d := range digest.Disputes {
+			fmt.Fprintf(w, "  dispute   %q and %q reversed each other %d times\n", d.First, d.Second, d.Reversals)
+		}
+	}
+	return w.Flush()
+}
+
+func writeRun(w io.Writer, run digester.Run) {
+	if run.AfterGap {
+		fmt.Fprintln(w, "  (a revision is missing here)")
+	}
+	size := fmt.Sprintf("size %d", run.Size)
+	if run.SizeChange != nil {
+		size += fmt.Sprintf(" (%+d)", *run.SizeChange)
+	}
+	if run.Undone == nil {
+		fmt.Fprintf(w, "  survived  %q %d, %s\n", run.Editor, run.Revisions, size)
+	} else {
+		fmt.Fprintf(w, "  undone    %q %d, %s, by %d\n", run.Editor, run.Revisions, size, run.Undone.By)
+	}
+}

@@ -1,0 +1,78 @@
+package main
+
+import (
+	"bufio"
+	"context"
+	"errors"
+	"io"
+	"os"
+	"strings"
+	"testing"
+	"testing/iotest"
+	"time"
+)
+
+func digestAll(feed io.Reader) (out, log string, err error) {
+	var printed, logged strings.Builder
+	err = follow(context.Background(), time.Hour, time.Hour, feed, &printed, &logged)
+	return printed.String(), logged.String(), err
+}
+
+func TestTheSampleFeed(t *testing.T) {
+	feed, feedErr := os.ReadFile("testdata/feed.tsv")
+	want, wantErr := os.ReadFile("testdata/digests.txt")
+	out, log, err := digestAll(strings.NewReader(string(feed)))
+	if err := errors.Join(feedErr, wantErr, err); err != nil || out != string(want) || log != "" {
+		t.Fatalf("got %v, %q and:\n%s", err, log, out)
+	}
+}
+
+func TestBadLinesAreReportedAndPassed(t *testing.T) {
+	out, log, err := digestAll(strings.NewReader("junk\nT\x1b\t1\t0\tann\t5\ta\nT\x1b\t1\t0\tbo\t5\ta"))
+	wantLog := "line 1: bad line: the line doesn't have six fields with tabs between them\n" +
+		"line 3: an earlier line for this revision differs, and stands\n"
+	if err != nil || out != "\"T\\x1b\"\n  survived  \"ann\" [1], size 5 (+5)\n" || log != wantLog {
+		t.Fatalf("got %v, %q and %q", err, log, out)
+	}
+}
+
+func TestABrokenFeedIsFlushedWithoutItsCutLine(t *testing.T) {
+	broken := errors.New("connection reset")
+	feed := strings.NewReader("Tea\t1\t0\tann\t5\tabc\nTea\t2\t1\tann\t5\tab")
+	out, _, err := digestAll(io.MultiReader(feed, iotest.ErrReader(broken)))
+	if !errors.Is(err, broken) || out != "\"Tea\"\n  survived  \"ann\" [1], size 5 (+5)\n" {
+		t.Fatalf("got %v and %q", err, out)
+	}
+}
+
+func TestAQuietPageIsPrintedWhileTheFeedIsOpen(t *testing.T) {
+	feed, toFeed := io.Pipe()
+	defer toFeed.Close()
+	printed, out := io.Pipe()
+	go func() { out.CloseWithError(follow(context.Background(), 0, time.Hour, feed, out, io.Discard)) }()
+	io.WriteString(toFeed, "Tea\t1\t0\tann\t5\ta\n")
+	if title, err := bufio.NewReader(printed).ReadString('\n'); title != "\"Tea\"\n" {
+		t.Fatalf("got %q and %v", title, err)
+	}
+}
+
+// An interrupter interrupts as soon as something is logged to it.
+type interrupter context.CancelFunc
+
+func (interrupt interrupter) Write(text []byte) (int, error) {
+	interrupt()
+	return len(text), nil
+}
+
+func TestAnInterruptFlushes(t *testing.T) {
+	feed, toFeed := io.Pipe()
+	defer toFeed.Close()
+	go io.WriteString(toFeed, "Tea\t1\t0\tann\t5\ta\njunk\n")
+	ctx, interrupt := context.WithCancel(context.Background())
+	defer interrupt()
+	var out strings.Builder
+	err := follow(ctx, time.Hour, time.Hour, feed, &out, interrupter(interrupt))
+	if err != nil || out.String() != "\"Tea\"\n  survived  \"ann\" [1], size 5 (+5)\n" {
+		t.Fatalf("got %v and %q", err, out.String())
+	}
+}
