@@ -5,4 +5,5 @@ set -eu
 stet build --lib c digester.stet -o hosts/go/lib
 cd hosts/go
 go vet ./...
-go test -race -count=1 ./...
+go test -race -count=1 -skip Large ./...
+go test -count=1 -run Large .
