@@ -96,3 +96,11 @@ test "the replay after an outage is recognized, however long the outage was" {
   expect digester.save("Tea", "1 0 ann 10 a", at: 9000) == :replayed
   expect digester.save("Milk", "2 0 bo 5 a", at: 9000) == :replayed
 }
+
+test "pages come out longest quiet first, and by title in a tie" {
+  var digester = Digester.new(quiet: 10m, memory: 1h)
+  digester.save("Tea", "1 0 ann 10 a", at: 0)
+  digester.save("Sugar", "2 0 ann 10 a", at: 1)
+  digester.save("Milk", "3 0 ann 10 a", at: 1)
+  expect digester.poll(at: 20) == ["Tea: ann [1]", "Milk: ann [3]", "Sugar: ann [2]"]
+}

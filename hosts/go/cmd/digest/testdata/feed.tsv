@@ -7,6 +7,6 @@ Pluto	106	103	Dee	9040	p2
 Pluto	107	106	Eli	9000	p1
 Tea	105	104	Bo	5260	b2
 Pluto	106	103	Dee	9040	p2
-Tea	111	108	Bo	5300	d4
 Pluto	109	107	Dee	9040	p2
 Pluto	110	109	Eli	9000	p1
+Tea	111	108	Bo	5300	d4
