@@ -1,5 +1,8 @@
 // Condenses an encyclopedia's edit feed into a digest for each episode on a page.
 
+// A panic would cost the caller every save that's waiting.
+must only panic explicitly
+
 import sorted { SortedMap }
 import ./core/digest { Digest }
 import ./core/feed { BadLine, Line, Revision }

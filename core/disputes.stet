@@ -28,7 +28,7 @@ pub fn find(reversals: [Reversal], episode: Set<Revision>) -> List<Dispute> {
       and has_reversed(dispute.second, dispute.first, reversals)
   }
 
-  var times = Map<(Text, Text), Int>(), pairs = Set<(Text, Text)>()
+  var times = Map<(Text, Text), Size>(), pairs = Set<(Text, Text)>()
   for reversal in reversals {
     invariant every pair, _ in times { has_reversed(pair.0, pair.1, reversals) }
 
@@ -36,7 +36,7 @@ pub fn find(reversals: [Reversal], episode: Set<Revision>) -> List<Dispute> {
       invariant every pair, _ in times { has_reversed(pair.0, pair.1, reversals) }
 
       editor = reversal.editor
-      times.increment((editor, other))
+      times.get_or_insert((editor, other), 0) += 1
       if episode.has(reversal.revision) {
         pairs.add(if editor < other { (editor, other) } else { (other, editor) })
       }

@@ -39,6 +39,8 @@ fn take_chain(
   end: Revision,
   saves: Map<Revision, Save>,
 ) -> List<Revision> {
+  proved require every revision in unplaced { saves.has(revision) }
+
   claim not unplaced.has(end)
   claim every revision: Revision {
     result.count_of(revision) + Int(unplaced.has(revision)) == Int((old unplaced).has(revision))

@@ -38,7 +38,7 @@ pub fn fold(
     every revision in run.revisions { undone.get(revision) == run.undone }
   }
 
-  var runs = List<Run>()
+  var runs = List<Run>(), size_before: ByteCount? = none
   for at, revision in revisions {
     invariant runs.flat_map(run => run.revisions) == revisions[..at]
     invariant every run in runs { is_unbroken(run.revisions, run.editor, saves) }
@@ -49,7 +49,9 @@ pub fn fold(
     save = saves[revision]
     undo = undone.get(revision)
     if edit runs.last() is some(run) and run.is_continued_by(save, undo) {
-      run.extend(revision, save)
+      run.revisions.push(revision)
+      run.size = save.size
+      run.size_change = size_before.map(size => save.size - size)
     } else {
       size_before = if save.parent is some(parent) { saves.get(parent)?.size } else { 0 }
       runs.push(Run {
@@ -68,10 +70,4 @@ pub fn fold(
 
 fn Run.is_continued_by(self, save: Save, undo: Undo?) -> Bool {
   save.parent == @revisions.last() and save.editor == @editor and undo == @undone
-}
-
-fn Run.extend(edit self, revision: Revision, save: Save) {
-  @revisions.push(revision)
-  @size_change = @size_change.map(change => change + (save.size - @size))
-  @size = save.size
 }
