@@ -4,8 +4,9 @@
 must only panic explicitly
 
 import sorted { SortedMap }
-import ./core/digest { Digest }
+import ./core/digest { Digest, is_faithful }
 import ./core/feed { BadLine, Line, Revision }
+import ./core/order
 import ./core/page { Arrival, Page, Status, is_kept_or_expired }
 
 pub type Period = Duration where it >= 0s
@@ -53,7 +54,7 @@ spec fn is_pushed(
           if arrival is not :accepted {
             status == was
           } else if is_new and revision == line.revision {
-            status is :waiting
+            status == :waiting(line.save)
           } else {
             is_kept_or_expired(was, status, now, before.memory)
           }
@@ -65,13 +66,17 @@ spec fn is_pushed(
 // those went from waiting to digested.
 spec fn is_digested(digest: Digest, before: Digester, after: Digester, now: Moment) -> Bool {
   every revision: Revision {
-    digest.count_of(revision) == Int(before.status(digest.page, revision) is :waiting)
+    digest.count_of(revision) == Int(before.status(digest.page, revision) is :waiting(_))
       and every title: Text {
         was = before.status(title, revision)
         after.active_at(title)
             == (if title == digest.page { none } else { before.active_at(title) })
           and after.status(title, revision)
-            == if title == digest.page and was is :waiting { :digested(now) } else { was }
+            == if title == digest.page and was is :waiting(save) {
+              :digested(save, now)
+            } else {
+              was
+            }
       }
   }
 }
@@ -105,7 +110,8 @@ fn Digester.add(edit self, take line: Line, now: Moment) -> Arrival {
   claim every title: Text {
     every revision: Revision {
       is_new = result is :accepted and title == line.page and revision == line.revision
-      @status(title, revision) == if is_new { :waiting } else { (old self).status(title, revision) }
+      @status(title, revision)
+        == if is_new { :waiting(line.save) } else { (old self).status(title, revision) }
     }
   }
 
@@ -169,6 +175,11 @@ export fn Digester.next_quiet(edit self, now: Moment) -> Digest? {
     none => identical(self, old self) and every title: Text { not @is_quiet(title, now) }
   }
 
+  claim if result is some(digest) {
+    saves = (old @pages)[digest.page].saves
+    is_faithful(digest, order.repair(saves), saves)
+  }
+
   (active_at, _) = (try @active.first()).key
   if now - active_at < @quiet { return none }
   @next_waiting(now)
@@ -181,9 +192,14 @@ export fn Digester.next_waiting(edit self, now: Moment) -> Digest? {
     none => every title: Text {
       every revision: Revision {
         @status(title, revision) == (old self).status(title, revision)
-          and @status(title, revision) is not :waiting
+          and @status(title, revision) is not :waiting(_)
       }
     }
+  }
+
+  claim if result is some(digest) {
+    saves = (old @pages)[digest.page].saves
+    is_faithful(digest, order.repair(saves), saves)
   }
 
   (_, title) = (try @active.pop_first()).key

@@ -18,8 +18,32 @@ pub spec fn Digest.count_of(self, revision: Revision) -> Int {
   @runs.flat_map(run => run.revisions).count_of(revision)
 }
 
+// Says that the saves bear out what the digest reports as merged, undone and disputed.
+pub spec fn is_faithful(digest: Digest, history: [Revision], saves: Map<Revision, Save>) -> Bool {
+  has_unbroken_runs = every run in digest.runs {
+    runs.is_unbroken(run.revisions, run.editor, saves)
+  }
+
+  has_real_undos = every run in digest.runs {
+    every revision in run.revisions {
+      if run.undone is some(undo) {
+        is_undone(revision, undo, history, saves)
+          and content_of(revision, saves) != newest_content(history, saves)
+      }
+    }
+  }
+
+  has_mutual_disputes = every dispute in digest.disputes {
+    dispute.first != dispute.second
+      and has_undone(dispute.first, dispute.second, history, saves)
+      and has_undone(dispute.second, dispute.first, history, saves)
+  }
+
+  has_unbroken_runs and has_real_undos and has_mutual_disputes
+}
+
 // Says that a fingerprint from before `revision` came back after it.
-pub spec fn is_undone(
+spec fn is_undone(
   revision: Revision,
   undo: Undo,
   history: [Revision],
@@ -33,7 +57,7 @@ pub spec fn is_undone(
 }
 
 // Says that a save by `editor` brought back a fingerprint from before a save by `other`.
-pub spec fn has_undone(
+spec fn has_undone(
   editor: Text,
   other: Text,
   history: [Revision],
@@ -50,11 +74,11 @@ pub spec fn has_undone(
   }
 }
 
-pub spec fn content_of(revision: Revision, saves: Map<Revision, Save>) -> Text? {
+spec fn content_of(revision: Revision, saves: Map<Revision, Save>) -> Text? {
   saves.get(revision)?.fingerprint
 }
 
-pub spec fn newest_content(history: [Revision], saves: Map<Revision, Save>) -> Text? {
+spec fn newest_content(history: [Revision], saves: Map<Revision, Save>) -> Text? {
   content_of(try history.last(), saves)
 }
 
@@ -65,21 +89,7 @@ pub fn summarize(page: Str, saves: Map<Revision, Save>, episode: Set<Revision>) 
     result.count_of(revision) == Int(saves.has(revision) and episode.has(revision))
   }
 
-  claim every run in result.runs { runs.is_unbroken(run.revisions, run.editor, saves) }
-  claim every run in result.runs {
-    every revision in run.revisions {
-      if run.undone is some(undo) {
-        is_undone(revision, undo, order.repair(saves), saves)
-          and content_of(revision, saves) != newest_content(order.repair(saves), saves)
-      }
-    }
-  }
-
-  claim every dispute in result.disputes {
-    dispute.first != dispute.second
-      and has_undone(dispute.first, dispute.second, order.repair(saves), saves)
-      and has_undone(dispute.second, dispute.first, order.repair(saves), saves)
-  }
+  claim is_faithful(result, order.repair(saves), saves)
 
   history = order.repair(saves)
   new_revisions = history.filter(revision => episode.has(revision))

@@ -2,8 +2,10 @@
 
 import ./digest { Digest }
 import ./feed { Revision, Save }
+import ./order
 
-pub type Status = unknown | waiting | digested(Moment)
+// The claims follow each revision through these.
+pub type Status = unknown | waiting(Save) | digested(Save, Moment)
 
 // `conflicting` is a replay whose other fields differ from the first line's, which stands.
 pub type Arrival = accepted | replayed | conflicting
@@ -19,14 +21,14 @@ pub type Page {
 pub fn Page.new() -> Page { Page { saves: Map(), digested_at: Map(), active_at: none } }
 
 pub spec fn Page.status(self, revision: Revision) -> Status {
-  if not @saves.has(revision) { return :unknown }
-  if @digested_at.get(revision) is some(at) { :digested(at) } else { :waiting }
+  save = @saves.get(revision) else return :unknown
+  if @digested_at.get(revision) is some(at) { :digested(save, at) } else { :waiting(save) }
 }
 
 pub fn Page.add(edit self, revision: Revision, take save: Save, now: Moment) -> Arrival {
   claim (result is :accepted) == ((old self).status(revision) is :unknown)
   claim if result is :accepted {
-    @status(revision) is :waiting and @saves.get(revision) == save and @active_at == now
+    @status(revision) == :waiting(save) and @active_at == now
   } else {
     identical(self, old self)
   }
@@ -47,16 +49,17 @@ pub fn Page.add(edit self, revision: Revision, take save: Save, now: Moment) -> 
 // Digests the saves that are waiting.
 pub fn Page.end_episode(edit self, title: Str, now: Moment) -> Digest {
   claim result.page == title and @active_at is none
+  claim digest.is_faithful(result, order.repair(old @saves), old @saves)
   claim every revision: Revision {
-    if (old self).status(revision) is :waiting {
-      result.count_of(revision) == 1 and @status(revision) == :digested(now)
+    if (old self).status(revision) is :waiting(save) {
+      result.count_of(revision) == 1 and @status(revision) == :digested(save, now)
     } else {
       result.count_of(revision) == 0 and @status(revision) == (old self).status(revision)
     }
   }
 
   episode = Set.of(@saves.keys().filter(revision => not @digested_at.has(revision)))
-  prove every revision: Revision { episode.has(revision) == (@status(revision) is :waiting) }
+  prove every revision: Revision { episode.has(revision) == (@status(revision) is :waiting(_)) }
   for revision in episode {
     invariant every each: Revision {
       is_done = episode.has(each) and not _rest.has(each)
@@ -73,7 +76,7 @@ pub fn Page.end_episode(edit self, title: Str, now: Moment) -> Digest {
 // Says that the status is as it was, unless a save was forgotten more than `memory` after its
 // digest.
 pub spec fn is_kept_or_expired(was: Status, status: Status, now: Moment, memory: Duration) -> Bool {
-  status == was or (status is :unknown and was is :digested(at) and now - at > memory)
+  status == was or (status is :unknown and was is :digested(_, at) and now - at > memory)
 }
 
 // Forgets the saves that were digested more than `memory` ago.
