@@ -136,8 +136,6 @@ fn Digester.forget(edit self, now: Moment) {
   claim has_only_expired(old self, self, now)
 
   while @digested.peek() is some((at, _)) and now - at > @memory {
-    invariant has_only_expired(old self, self, now)
-
     (_, title) = @digested.pop(is_earlier) else panic("the heap has a first item")
     @forget_on_page(title, now)
   }

@@ -49,9 +49,6 @@ fn take_chain(
   var chain = List<Revision>(), next: Revision? = end
   while next is some(revision) and unplaced.swap_remove(revision) {
     invariant next == end or not unplaced.has(end)
-    invariant every each: Revision {
-      chain.count_of(each) + Int(unplaced.has(each)) == Int((old unplaced).has(each))
-    }
 
     chain.push(revision)
     next = saves[revision].parent

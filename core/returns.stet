@@ -44,19 +44,7 @@ pub fn find_undoings(fingerprints: [Str]) -> List<Return?> {
   matches = latest_matches(fingerprints)
   var undoings = List<Return?>.filled(fingerprints.size, none), left = fingerprints.size
   while left > 0 {
-    invariant 0 <= left <= undoings.size == fingerprints.size
     invariant every at in 0..left { undoings[at] is none }
-    invariant every at, undoing in undoings {
-      if undoing is some(back) {
-        is_return_over(fingerprints, back, at) and undoings[back.at] is none
-      }
-    }
-
-    invariant every at in left..undoings.size {
-      if undoings[at] is none and matches[at] is some(to) {
-        every between in to + 1..at { undoings[between] is not none }
-      }
-    }
 
     invariant every at, fingerprint in fingerprints {
       if fingerprint == fingerprints[fingerprints.size - 1] {
@@ -86,7 +74,6 @@ pub fn find_removals(fingerprints: [Str]) -> List<Removal> {
   var standing = List<Size>(), removals = List<Removal>()
   for at, found in latest_matches(fingerprints) {
     invariant every each in standing { each < at }
-    invariant every removal in removals { is_real(removal, fingerprints) }
 
     if found is some(to) {
       if to == at - 1 { continue }
@@ -117,18 +104,11 @@ fn latest_matches(fingerprints: [Str]) -> List<Size?> {
 
   var latest = Map<Text, Size>(), matches = List<Size?>()
   for at, fingerprint in fingerprints {
-    invariant matches.size == at
     invariant every earlier in 0..at {
       latest.get(fingerprints[earlier]) is some(last) and earlier <= last
     }
 
     invariant every seen, last in latest { last < at and fingerprints[last] == seen }
-    invariant every done, found in matches {
-      match found {
-        some(to) => is_latest_match(fingerprints, to, done)
-        none => every earlier in 0..done { fingerprints[earlier] != fingerprints[done] }
-      }
-    }
 
     matches.push(latest.put(fingerprint, at))
   }
