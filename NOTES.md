@@ -3,15 +3,32 @@
 ## Open questions
 - **What does a line look like?** The spec names the fields and no format. We take the six in the spec's order, with tabs between them.
 - **How long is "quiet", and how old is "recent"?** The caller sets both. Lines carry no time, so the caller also gives the time of each call.
-- **Does a replay have to be recognized after the service restarts?** We assume not. A digester lives in memory, so a new one digests whatever it's given.
+- **Does a replay have to be recognized after the service restarts?** We assume not. A digester lives in memory, so a new one digests whatever it's given, including revisions that the old one did.
 - **When have editors "kept reversing each other"?** We say that it takes two editors, and three reversals between them, with at least one each way. Editors who take turns on one side aren't added together.
 - **Should a page that never goes quiet get a digest anyway?** The spec gives no longest episode, so it waits until it's quiet or the caller flushes.
+- **Can the feed hide an editor or a fingerprint?** We assume not, and refuse a line where one is empty, so its revision is in no digest and shows as a gap. A placeholder would be taken for one editor, or for the same content.
 
 ## Rules that must always hold
 1. Every revision appears in exactly one digest, even if a recent part of the feed is replayed.
 2. An edit counts as undone only when an earlier fingerprint returns.
-3. What the page says now is never reported as undone.
+3. What the page says at the time of its digest is never reported as undone.
 4. Saves are never merged across a missing revision, and nobody is credited with another editor's save.
 5. A page's digest doesn't depend on the order in which its lines arrived.
 6. A page is digested when it has gone quiet, and not before, unless the caller flushes.
 7. Nobody is said to be in a dispute unless they reversed someone who also reversed them.
+
+## Other rules
+- A revision is known by its page and its number. Titles, names and fingerprints are compared byte for byte, and a page that's renamed is a new page.
+- Where two lines for one revision differ, the first stands. Neither a replay nor a bad line keeps a page active.
+- An episode ends when it's digested. A save that arrives after the quiet time, but before the poll, still joins it.
+- Only a new save makes old ones expire, so an outage alone doesn't use up the memory.
+- Where parent links can't decide the order, across a gap or between two saves with one parent, the chain that ends in the lower revision comes first. Chains that lead back to themselves, and have no end, come last.
+- Saves of any size are merged. A run is split where only part of it was undone, and never spans two digests.
+- A return counts across a gap, and to a save in an earlier digest. A return to content that was never seen can't be recognized.
+- An edit that's removed and then put back has survived, and its removal is undone. Both returns are listed as reversals.
+- A save with the same fingerprint as the one before it reverses nobody, and its editor isn't reversed by a later return.
+- An editor who undoes their own save makes a reversal, which counts toward no dispute.
+- A digest is final. If an edit is undone after its digest, the later digest lists the reversal, and not the edit again. A save that arrives after its neighbors' digest goes in the page's next one.
+- A digest may point to a revision from another digest, as the one that undid a run or that a reversal went back to. Only its runs list the revisions that belong to it.
+- A dispute counts all of a page's remembered reversals, and is reported by each digest that adds to it.
+- Pages come out longest quiet first, and by title in a tie.

@@ -1,2 +1,104 @@
 # Recent Changes Digester
-A library for Go that condenses an encyclopedia's edit feed into a digest for each episode on a page.
+A library for Go that condenses an encyclopedia's edit feed. You push it lines, in any order. When a page goes quiet, it gives you a digest of what survived, what was undone, and which editors kept reversing each other.
+
+## Try it
+You need Stet, Go 1.22 or later, and a C compiler.
+
+    stet release --lib c digester.stet -o hosts/go/lib
+    cd hosts/go
+    go run ./cmd/digest < cmd/digest/testdata/feed.tsv
+
+That prints:
+
+    "Pluto"
+      survived  "Cy" [103], size 9000
+      undone    "Dee" [106], size 9040 (+40), by 107
+      survived  "Eli" [107], size 9000 (-40)
+      undone    "Dee" [109], size 9040 (+40), by 110
+      survived  "Eli" [110], size 9000 (-40)
+      reversal  "Eli" reversed ["Dee"] in 107, back to 103
+      reversal  "Dee" reversed ["Eli"] in 109, back to 106
+      reversal  "Eli" reversed ["Dee"] in 110, back to 107
+      dispute   "Dee" and "Eli" reversed each other 3 times
+    "Tea"
+      survived  "Ann" [101 102], size 5260
+      undone    "Vic" [104], size 12 (-5248), by 105
+      survived  "Bo" [105], size 5260 (+5248)
+      (a revision is missing here)
+      survived  "Bo" [111], size 5300
+      reversal  "Bo" reversed ["Vic"] in 105, back to 102
+
+This small caller reads standard input for as long as it's open, and takes `-quiet 10m` and `-memory 24h`. It reports a bad line on standard error and carries on. `go test ./...` runs the Go tests.
+
+## The feed
+A line is UTF-8, and has six fields with tabs between them. It may end in LF or CR LF.
+
+| Field | What it is |
+|-|-|
+| page | A title or an id |
+| revision | A whole number from 1 |
+| parent | The revision that this one was saved on, or 0 if it created the page |
+| editor | A name or an address |
+| size | The page's size after the save |
+| fingerprint | Text that's the same just when the content is, such as a SHA-1 |
+
+## Use it from Go
+Build the library as above. Then, in your module, run `go mod edit -require digester@v0.0.0 -replace digester=DIR`, where DIR is the path of hosts/go, and import `"digester"`.
+
+```go
+d, err := digester.New(10*time.Minute, 24*time.Hour) // quiet, memory
+if err != nil {
+	log.Fatal(err)
+}
+defer d.Close()
+
+now := time.Now()
+for _, line := range []string{
+	"Tea\t101\t90\tAnn\t5200\ta1",
+	"Tea\t105\t104\tBo\t5200\ta1",
+	"Tea\t104\t101\tVic\t12\tc3",
+} {
+	if _, err := d.Push(line, now); err != nil {
+		log.Print(err)
+	}
+}
+
+digests, err := d.Poll(now.Add(10 * time.Minute)) // A service polls on a ticker.
+if err != nil {
+	log.Fatal(err)
+}
+for _, digest := range digests {
+	for _, run := range digest.Runs {
+		fmt.Println(digest.Page, run.Editor, run.Revisions, "undone:", run.Undone != nil)
+	}
+}
+// Output:
+// Tea Ann [101] undone: false
+// Tea Vic [104] undone: true
+// Tea Bo [105] undone: false
+```
+
+- `quiet` is how long a page goes without a new save before `Poll` digests it.
+- `memory` is how long a save is remembered after its digest. Make it longer than your longest replay, since a save that has been forgotten is digested again. A return is only seen if the save that it goes back to is remembered.
+- `Push` says whether a line was `Accepted`, `Replayed` or `Conflicting`. A line that it can't read gives `ErrBadLine`, and changes nothing.
+- `Flush` digests every page at once. Call it before `Close`.
+- Goroutines may share a Digester. hosts/go/digest.go describes a digest's fields.
+
+A made-up week at two saves a second (1.2 million, with replays and a day's memory) took 20 seconds and 155 MB. Each digest goes over all that's remembered of its page, so a very short `quiet` with a long `memory` is slow on a busy page.
+
+## What's proved
+These hold for the digests that the Stet library returns, for any lines and times.
+- **Each revision is in exactly one digest while it's remembered.** A line that can be read is accepted just when its revision isn't known on that page. That revision is then in one run of the page's next digest, and of no later one. It isn't forgotten until more than `memory` after that digest. Flushing only ends when no save is waiting.
+- **An edit is only called undone when a fingerprint from before it came back after it,** and never when its fingerprint is that of the page's newest save. "Before", "after" and "newest" go by the repaired order. That order is proved to have each save once, and its following the parent links is only tested.
+- **Saves aren't merged across a missing revision.** A run's saves are all by the editor that it names, and each is the parent of the next.
+- **A poll only digests a page that's quiet,** and only ends when no quiet page is left.
+- **A dispute names two different editors,** each of whom brought back a fingerprint from before a save by the other.
+- No index or sum in the library's own code can fail, apart from a count that reaches 2^56.
+
+## What's only tested
+- Reading a line's fields, and that the order of arrival makes no difference.
+- That all the saves that can be merged are, and that every undoing, reversal and dispute is reported, with the right sizes, gaps and counts. Whole digests are compared with a plain model's, on feeds that are shuffled, replayed and have gaps.
+- That old saves do get forgotten, and that each call ends.
+- All of the Go code, including several goroutines at once, and a feed of half a million saves.
+
+If memory runs out inside the library, that Digester is lost, and its calls return errors.
