@@ -7,7 +7,7 @@ import sorted { SortedMap }
 import ./core/digest { Digest, is_faithful }
 import ./core/feed { BadLine, Line, Revision }
 import ./core/order
-import ./core/page { Arrival, Page, Status, is_kept_or_expired }
+import ./core/page { Arrival, Page, Status, arrival_of, is_kept_or_expired }
 
 pub type Period = Duration where it >= 0s
 
@@ -35,8 +35,8 @@ spec fn Digester.is_quiet(self, title: Text, now: Moment) -> Bool {
   @active_at(title) is some(at) and now - at >= @quiet
 }
 
-// Says that the line was accepted just if its revision was unknown, and that if so, the revision is
-// now waiting and its page is active. Nothing else has changed, except by expiring.
+// Says that the caller was told what became of the line, and that if it was accepted, its revision
+// is now waiting and its page is active. Nothing else has changed, except by expiring.
 spec fn is_pushed(
   line: Line,
   arrival: Arrival,
@@ -44,22 +44,21 @@ spec fn is_pushed(
   after: Digester,
   now: Moment,
 ) -> Bool {
-  (arrival is :accepted) == (before.status(line.page, line.revision) is :unknown)
-    and every title: Text {
-      is_new = arrival is :accepted and title == line.page
-      after.active_at(title) == (if is_new { now } else { before.active_at(title) })
-        and every revision: Revision {
-          was = before.status(title, revision)
-          status = after.status(title, revision)
-          if arrival is not :accepted {
-            status == was
-          } else if is_new and revision == line.revision {
-            status == :waiting(line.save)
-          } else {
-            is_kept_or_expired(was, status, now, before.memory)
-          }
+  arrival == arrival_of(line.save, before.status(line.page, line.revision)) and every title: Text {
+    is_new = arrival is :accepted and title == line.page
+    after.active_at(title) == (if is_new { now } else { before.active_at(title) })
+      and every revision: Revision {
+        was = before.status(title, revision)
+        status = after.status(title, revision)
+        if arrival is not :accepted {
+          status == was
+        } else if is_new and revision == line.revision {
+          status == :waiting(line.save)
+        } else {
+          is_kept_or_expired(was, status, now, before.memory)
         }
-    }
+      }
+  }
 }
 
 // Says that the digest lists each waiting revision of its page once, and no other, and that just
@@ -106,7 +105,7 @@ export fn Digester.push(edit self, bytes: [u8], now: Moment) -> Arrival fails Ba
 }
 
 fn Digester.add(edit self, take line: Line, now: Moment) -> Arrival {
-  claim (result is :accepted) == ((old self).status(line.page, line.revision) is :unknown)
+  claim result == arrival_of(line.save, (old self).status(line.page, line.revision))
   claim every title: Text {
     every revision: Revision {
       is_new = result is :accepted and title == line.page and revision == line.revision

@@ -44,6 +44,15 @@ test "where two lines for a revision differ, the first stands" {
   expect digester.poll(at: 10) == ["Tea: ann [1]"]
 }
 
+test "a line that differs in any one field conflicts, before or after its digest" {
+  var digester = Digester.new(quiet: 10m, memory: 1h)
+  digester.save("Tea", "3 2 ann 10 a", at: 0)
+  if each(false, true) { expect digester.poll(at: 10) == ["Tea: ann [3]"] }
+  other = each("3 1 ann 10 a", "3 0 ann 10 a", "3 2 Ann 10 a", "3 2 ann 11 a", "3 2 ann 10 A")
+  expect digester.save("Tea", other, at: 10) == :conflicting
+  expect digester.save("Tea", "3 2 ann 10 a", at: 10) == :replayed
+}
+
 test "a save that comes after its neighbors' digest gets its own" {
   var digester = Digester.new(quiet: 10m, memory: 1h)
   digester.save("Tea", "1 0 ann 10 a", at: 0)

@@ -25,8 +25,16 @@ pub spec fn Page.status(self, revision: Revision) -> Status {
   if @digested_at.get(revision) is some(at) { :digested(save, at) } else { :waiting(save) }
 }
 
+// What becomes of a line, given the status that its revision had.
+pub spec fn arrival_of(save: Save, was: Status) -> Arrival {
+  match was {
+    :unknown => :accepted
+    :waiting(first) | :digested(first, _) => if save == first { :replayed } else { :conflicting }
+  }
+}
+
 pub fn Page.add(edit self, revision: Revision, take save: Save, now: Moment) -> Arrival {
-  claim (result is :accepted) == ((old self).status(revision) is :unknown)
+  claim result == arrival_of(save, (old self).status(revision))
   claim if result is :accepted {
     @status(revision) == :waiting(save) and @active_at == now
   } else {
