@@ -3,6 +3,7 @@ package digester
 import (
 	"errors"
 	"fmt"
+	"math"
 	"reflect"
 	"strings"
 	"sync"
@@ -22,10 +23,15 @@ func open(t *testing.T, quiet time.Duration) *Digester {
 	return d
 }
 
-// push takes a line with spaces in place of its tabs.
 func push(t *testing.T, d *Digester, line string, want Arrival) {
 	t.Helper()
-	if got, err := d.Push(strings.ReplaceAll(line, " ", "\t"), start); got != want || err != nil {
+	pushAt(t, d, line, start, want)
+}
+
+// pushAt takes a line with spaces in place of its tabs.
+func pushAt(t *testing.T, d *Digester, line string, now time.Time, want Arrival) {
+	t.Helper()
+	if got, err := d.Push(strings.ReplaceAll(line, " ", "\t"), now); got != want || err != nil {
 		t.Fatalf("%q gave %v and %v, not %v", line, got, err, want)
 	}
 }
@@ -68,6 +74,84 @@ func TestEveryFieldReachesGo(t *testing.T) {
 	}
 }
 
+func TestASaveIsRememberedForJustTheMemoryAfterItsDigest(t *testing.T) {
+	drains := map[string]func(*Digester, time.Time) ([]Digest, error){"Poll": (*Digester).Poll, "Flush": (*Digester).Flush}
+	for name, drain := range drains {
+		for _, memory := range []time.Duration{0, 1500 * time.Microsecond, time.Hour, 400 * 24 * time.Hour} {
+			t.Run(fmt.Sprint(name, " ", memory), func(t *testing.T) {
+				d, err := New(time.Minute, memory)
+				if err != nil {
+					t.Fatal(err)
+				}
+				defer d.Close()
+				push(t, d, "Tea 1 0 ann 10 a", Accepted)
+				digestedAt := start.Add(5*time.Minute + 7*time.Microsecond)
+				if got, err := drain(d, digestedAt); len(got) != 1 || err != nil {
+					t.Fatalf("got %+v and %v", got, err)
+				}
+
+				// Only a new save makes old ones expire.
+				last := digestedAt.Add(memory)
+				pushAt(t, d, "Milk 2 0 bo 5 a", last, Accepted)
+				pushAt(t, d, "Tea 1 0 ann 10 a", last, Replayed)
+				pushAt(t, d, "Milk 3 2 bo 6 b", last.Add(time.Microsecond), Accepted)
+				pushAt(t, d, "Tea 1 0 ann 10 a", last.Add(time.Microsecond), Accepted)
+			})
+		}
+	}
+}
+
+func TestTheLargestNumbersReachGo(t *testing.T) {
+	const most = math.MaxInt64
+	d := open(t, time.Minute)
+	push(t, d, fmt.Sprintf("Tea %d 0 ann %d a", most-2, most), Accepted)
+	push(t, d, fmt.Sprintf("Tea %d %d vic 0 b", most-1, most-2), Accepted)
+	push(t, d, fmt.Sprintf("Tea %d %d bo %d a", most, most-1, most), Accepted)
+
+	more, less := int64(most), int64(-most)
+	want := []Digest{{
+		Page: "Tea",
+		Runs: []Run{
+			{Editor: "ann", Revisions: []int64{most - 2}, Size: most, SizeChange: &more},
+			{Editor: "vic", Revisions: []int64{most - 1}, SizeChange: &less, Undone: &Undo{By: most, BackTo: most - 2}},
+			{Editor: "bo", Revisions: []int64{most}, Size: most, SizeChange: &more},
+		},
+		Reversals: []Reversal{{Revision: most, Editor: "bo", BackTo: most - 2, Reversed: []string{"vic"}}},
+	}}
+	if got, err := d.Flush(start); err != nil || !reflect.DeepEqual(got, want) {
+		t.Fatalf("got %+v and %v, not %+v", got, err, want)
+	}
+}
+
+// Each second brings a new page, which is digested at once and is forgotten an hour later.
+func TestAnEndlessFeedFitsInBoundedMemory(t *testing.T) {
+	d := open(t, 0)
+	d.state.heap.limit = 16 << 20
+	title := strings.Repeat("x", 300)
+	for r := 1; r <= 60_000; r++ {
+		now := start.Add(time.Duration(r) * time.Second)
+		pushAt(t, d, fmt.Sprintf("%s%d %d 0 ann 5 a", title, r, r), now, Accepted)
+		if got, err := d.Poll(now); len(got) != 1 || err != nil {
+			t.Fatalf("revision %d gave %+v and %v", r, got, err)
+		}
+	}
+}
+
+func TestRunningOutOfMemoryIsAnErrorFromThenOn(t *testing.T) {
+	d := open(t, time.Minute)
+	d.state.heap.limit = 1 << 20
+	push(t, d, "Tea 1 0 ann 10 a", Accepted)
+	_, hugeErr := d.Push("Tea\t2\t1\tann\t5\t"+strings.Repeat("b", 2<<20), start)
+	_, pushErr := d.Push("Tea\t3\t2\tann\t5\tc", start)
+	_, pollErr := d.Poll(start)
+	_, flushErr := d.Flush(start)
+	for i, err := range []error{hugeErr, pushErr, pollErr, flushErr} {
+		if err == nil || !strings.HasPrefix(err.Error(), "the digester has stopped: ") {
+			t.Errorf("call %d gave %v", i, err)
+		}
+	}
+}
+
 func TestBadInputLosesNothing(t *testing.T) {
 	d := open(t, time.Minute)
 	push(t, d, "Tea 1 0 ann 10 a", Accepted)
@@ -94,6 +178,9 @@ func TestBadInputLosesNothing(t *testing.T) {
 func TestMisuseIsAnError(t *testing.T) {
 	if _, err := New(-time.Second, time.Hour); err == nil {
 		t.Error("a negative quiet time was accepted")
+	}
+	if _, err := New(time.Hour, -time.Nanosecond); err == nil {
+		t.Error("a negative memory was accepted")
 	}
 	d := open(t, time.Minute)
 	d.Close()
