@@ -229,3 +229,30 @@ func TestGoroutinesThatPushOneFeedGetEachRevisionOnce(t *testing.T) {
 		}
 	}
 }
+
+func TestClosingWhileOthersCallGivesThemErrClosed(t *testing.T) {
+	const goroutines = 4
+	d := open(t, 0)
+	started, stopped := make(chan bool, goroutines), make(chan error, goroutines)
+	for g := range goroutines {
+		go func() {
+			started <- true
+			var err error
+			for r := 1; err == nil && r < 10_000_000; r++ {
+				if _, err = d.Push(fmt.Sprintf("p%d-%d\t1\t0\tann\t5\ta", g, r), start); err == nil {
+					_, err = d.Flush(start)
+				}
+			}
+			stopped <- err
+		}()
+	}
+	for range goroutines {
+		<-started
+	}
+	d.Close()
+	for range goroutines {
+		if err := <-stopped; err != ErrClosed {
+			t.Errorf("got %v", err)
+		}
+	}
+}

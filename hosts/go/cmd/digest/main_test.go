@@ -6,6 +6,7 @@ import (
 	"errors"
 	"io"
 	"os"
+	"os/exec"
 	"strings"
 	"testing"
 	"testing/iotest"
@@ -53,6 +54,44 @@ func TestAQuietPageIsPrintedWhileTheFeedIsOpen(t *testing.T) {
 	io.WriteString(toFeed, "Tea\t1\t0\tann\t5\ta\n")
 	if title, err := bufio.NewReader(printed).ReadString('\n'); title != "\"Tea\"\n" {
 		t.Fatalf("got %q and %v", title, err)
+	}
+}
+
+// With this variable set, the test program is the command.
+const asCommand = "DIGEST_TEST_AS_COMMAND"
+
+func TestMain(m *testing.M) {
+	if os.Getenv(asCommand) != "" {
+		main()
+		return
+	}
+	m.Run()
+}
+
+func TestTheFlagsSetTheQuietTimeAndTheMemory(t *testing.T) {
+	for memory, want := range map[string]int{"1h": 0, "0s": 1} {
+		ctx, cancel := context.WithTimeout(context.Background(), time.Minute)
+		defer cancel()
+		command := exec.CommandContext(ctx, os.Args[0], "-quiet", "0s", "-memory", memory)
+		command.Env = append(os.Environ(), asCommand+"=1")
+		toFeed, feedErr := command.StdinPipe()
+		out, outErr := command.StdoutPipe()
+		if err := errors.Join(feedErr, outErr, command.Start()); err != nil {
+			t.Fatal(err)
+		}
+
+		// Tea is replayed once it has been digested, and another page's save has let it expire.
+		printed := bufio.NewReader(out)
+		io.WriteString(toFeed, "Tea\t1\t0\tann\t5\ta\n")
+		title, titleErr := printed.ReadString('\n')
+		time.Sleep(time.Millisecond)
+		io.WriteString(toFeed, "Milk\t2\t0\tbo\t5\ta\nTea\t1\t0\tann\t5\ta\n")
+		toFeed.Close()
+		rest, restErr := io.ReadAll(printed)
+		err := errors.Join(titleErr, restErr, command.Wait())
+		if err != nil || title != "\"Tea\"\n" || strings.Count(string(rest), title) != want {
+			t.Errorf("a memory of %s gave %v and:\n%s%s", memory, err, title, rest)
+		}
 	}
 }
 
