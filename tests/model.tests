@@ -1,5 +1,4 @@
-// Compares whole digests with those of a slow, plain model. The model knows each page's true order
-// from its revision numbers, and calls none of the library's code.
+// Compares whole digests with those of a slow, plain model, which calls none of the library's code.
 
 import random
 import /core/digest { Digest }
@@ -10,11 +9,44 @@ import /digester { Digester }
 const quiet = 10m
 const memory = 40m
 
-// Revision n of a page has n - 1 as its parent.
-data Edit { page: Text, revision: Int, editor: Text, size: Int, content: Int }
+data Edit { page: Text, revision: Int, parent: Int, editor: Text, size: Int, content: Int }
 data Seen { save: Edit, arrived: Moment, digested: Moment? }
 
-// The saves are of one page, in order, in all of these functions.
+fn Edit.line(self) -> Text {
+  "{@page}\t{@revision}\t{@parent}\t{@editor}\t{@size}\t{@content}"
+}
+
+fn parent_of(save: Edit, saves: [Edit]) -> Edit? {
+  saves.first_where(each => each.revision == save.parent)
+}
+
+// The save's revision, its parent's and so on, until one is missing or comes round again.
+fn ancestry(save: Edit, saves: [Edit]) -> List<Int> {
+  var revisions = List<Int>(), next: Edit? = save
+  while next is some(each) and not revisions.has(each.revision) {
+    revisions.push(each.revision)
+    next = parent_of(each, saves)
+  }
+
+  revisions
+}
+
+// Each save goes with the lowest end that leads back to it, and further back is earlier. A save
+// that no end leads back to is in a loop, and goes with the lowest save there.
+fn in_order(saves: [Edit]) -> List<Edit> {
+  var places = List<(Int, (Bool, Int, Int))>()
+  for end in saves {
+    has_child = saves.any(each => each.parent == end.revision)
+    for steps, revision in ancestry(end, saves) {
+      places.push((revision, (has_child, end.revision, -steps)))
+    }
+  }
+
+  best = Map.of_pairs(places.sorted_by(place => place.1).reversed())
+  saves.sorted_by(save => best[save.revision])
+}
+
+// The saves are of one page, in order, in all of the functions from here to `digest_of`.
 fn latest_match(saves: [Edit], at: Int) -> Int? {
   saves[..at].find_last_where(save => save.content == saves[at].content)
 }
@@ -42,28 +74,20 @@ fn runs_of(saves: [Edit], episode: [Int]) -> List<Run> {
   var runs = List<Run>()
   for at, save in saves {
     if not episode.has(save.revision) { continue }
-    has_parent = at > 0 and saves[at - 1].revision == save.revision - 1
-    size_before: Int? = if has_parent {
-      saves[at - 1].size
-    } else if save.revision == 1 {
-      0
-    } else {
-      none
-    }
-
+    size_before: Int? = if save.parent == 0 { 0 } else { parent_of(save, saves)?.size }
     var run = Run {
       editor: save.editor,
       revisions: [save.revision],
       size: save.size,
       size_change: size_before.map(size => save.size - size),
-      is_after_gap: at > 0 and not has_parent,
+      is_after_gap: at > 0 and save.parent != 0 and parent_of(save, saves) is none,
       undone: undo_of(saves, at),
     }
 
-    is_merged = has_parent
-      and episode.has(save.revision - 1)
-      and saves[at - 1].editor == save.editor
-      and undo_of(saves, at - 1) == run.undone
+    is_merged = runs.last() is some(last)
+      and last.revisions.last() == save.parent
+      and last.editor == save.editor
+      and last.undone == run.undone
     if is_merged {
       start = runs.pop() else panic("the parent is in a run")
       run.revisions = start.revisions + run.revisions
@@ -134,14 +158,14 @@ fn Model.push(edit self, save: Edit, now: Moment) -> Bool {
 
 // Digests the page if its waiting saves all arrived at least `idle` ago.
 fn Model.digest(edit self, page: Str, idle: Duration, now: Moment) -> Digest? {
-  known = @seen.filter(each => each.save.page == page).sorted_by(each => each.save.revision)
+  known = @seen.filter(each => each.save.page == page)
   waiting = known.filter(each => each.digested is none)
   if waiting.is_empty() or waiting.any(each => now - each.arrived < idle) { return none }
   for edit each in @seen {
     if each.save.page == page and each.digested is none { each.digested = now }
   }
 
-  digest_of(known.map(each => each.save), waiting.map(each => each.save.revision))
+  digest_of(in_order(known.map(each => each.save)), waiting.map(each => each.save.revision))
 }
 
 fn drain(edit digester: Digester, is_flush: Bool, now: Moment) -> List<Digest> {
@@ -154,24 +178,53 @@ fn drain(edit digester: Digester, is_flush: Bool, now: Moment) -> List<Digest> {
   }
 }
 
-test "a feed that's shuffled, replayed and has gaps is digested as the model does it" (seed: u64) {
-  var rng = random.new(seed), feed = List<Edit>()
-  pages = ["Milk", "Tea"]
+// A page's 25 saves, in the order that they were made.
+fn made_up_history(
+  edit rng: random.Rng,
+  page: Str,
+  links: Links,
+  is_renumbered: Bool,
+) -> List<Edit> {
+  var numbers = List.filled_by(25, at => at + 1), history = List<Edit>()
+  if is_renumbered { rng.shuffle(edit numbers) }
   contents = 2 + rng.below(5)
-  for revision in 1..=25 {
-    for page in pages {
-      editor = ["ann", "bo", "cy"][rng.below(3)]
-      feed.push(Edit { page, revision, editor, size: rng.below(99), content: rng.below(contents) })
+  for at, revision in numbers {
+    steps_back = match links {
+      :straight => 1
+      :forked => [1, 1, 1, 2, 3, 5][rng.below(6)]
+      :tangled => [1, 1, 1, 2, 3, 0, -1, -1, -2, 99][rng.below(10)]
     }
+
+    history.push(Edit {
+      page,
+      revision,
+      parent: numbers.get(at - steps_back) else 0,
+      editor: ["ann", "bo", "cy"][rng.below(3)],
+      size: rng.below(99),
+      content: rng.below(contents),
+    })
   }
+
+  history
+}
+
+// Tangled links have loops, and saves that create the page again.
+type Links = straight | forked | tangled
+
+fn compare_on_feed(seed: u64, links: Links, is_renumbered: Bool) {
+  var rng = random.new(seed)
+  pages = ["Milk", "Tea"]
+  milk = made_up_history(edit rng, pages[0], links, is_renumbered)
+  tea = made_up_history(edit rng, pages[1], links, is_renumbered)
+  feed = List.filled_by(milk.size, at => [milk[at], tea[at]]).flat_map(pair => pair)
 
   var digester = Digester.new(quiet, memory), model = Model {}, now = Moment.epoch()
   for position in 0..feed.size + 5 {
     // Each line is drawn from the last few, so some come late, some twice and some never.
     for _ in 0..2 {
       save = feed.get(position - rng.below(6)) else continue
-      line = "{save.page}\t{save.revision}\t{save.revision - 1}\t{save.editor}\t{save.size}\t{save.content}"
-      expect digester.push(line, now) == if model.push(save, now) { :accepted } else { :replayed }
+      expect digester.push(save.line(), now)
+        == if model.push(save, now) { :accepted } else { :replayed }
     }
 
     now += [0m, 0m, 0m, 1m, 1m, 1m, 9m, 10m, 30m][rng.below(9)]
@@ -180,6 +233,53 @@ test "a feed that's shuffled, replayed and has gaps is digested as the model doe
       idle = if is_flush { 0m } else { quiet }
       expect drain(edit digester, is_flush, now)
         == pages.filter_map(page => model.digest(page, idle, now))
+    }
+  }
+}
+
+test "a feed that's shuffled, replayed and has gaps is digested as the model does it" (seed: u64) {
+  compare_on_feed(seed, :straight, is_renumbered: false)
+}
+
+test "so is one whose numbers run against its links" (seed: u64) {
+  compare_on_feed(seed, :straight, is_renumbered: true)
+}
+
+test "so is one with forks" (seed: u64, is_renumbered: Bool) {
+  compare_on_feed(seed, :forked, is_renumbered)
+}
+
+test "so is one with loops" (seed: u64, is_renumbered: Bool) {
+  compare_on_feed(seed, :tangled, is_renumbered)
+}
+
+test "the model finds the true order of a straight history" (seed: u64) {
+  var rng = random.new(seed)
+  with_gaps = made_up_history(edit rng, "Tea", :straight, false).filter(_ => rng.below(4) > 0)
+  renumbered = made_up_history(edit rng, "Tea", :straight, true)
+  expect in_order(with_gaps.reversed()) == with_gaps
+  expect in_order(renumbered.reversed()) == renumbered
+}
+
+test "every way to link four saves is digested as the model does it, however they arrive" {
+  var rng = random.new(1)
+  for choice in 0..6.pow(4) {
+    // A parent is one of the four, or 0, or the missing revision 5.
+    var saves = List.filled_by(4, at => Edit {
+      page: "Tea",
+      revision: at + 1,
+      parent: choice / 6.pow(at) % 6,
+      editor: ["ann", "bo"][rng.below(2)],
+      size: rng.below(99),
+      content: rng.below(2),
+    })
+
+    expected = digest_of(in_order(saves), [1, 2, 3, 4])
+    for _ in 0..3 {
+      rng.shuffle(edit saves)
+      var digester = Digester.new(quiet, memory)
+      for save in saves { _ = digester.push(save.line(), Moment.epoch()) }
+      expect digester.next_waiting(Moment.epoch()) == expected
     }
   }
 }
