@@ -20,6 +20,7 @@
 ## Other rules
 - A revision is known by its page and its number. Titles, names and fingerprints are compared byte for byte, and a page that's renamed is a new page.
 - Where two lines for one revision differ, the first stands. Neither a replay nor a bad line keeps a page active.
+- Times are taken as the caller gives them. A page's quiet time counts from the time given with its latest new save, even if the clock was set back before it. A new save with a time far in the future makes every digested save expire.
 - An episode ends when it's digested. A save that arrives after the quiet time, but before the poll, still joins it.
 - Only a new save makes old ones expire, so an outage alone doesn't use up the memory.
 - Where parent links can't decide the order, across a gap or between two saves with one parent, the chain that ends in the lower revision comes first. Chains that lead back to themselves, and have no end, come last.
@@ -30,5 +31,5 @@
 - An editor who undoes their own save makes a reversal, which counts toward no dispute.
 - A digest is final. If an edit is undone after its digest, the later digest lists the reversal, and not the edit again. A save that arrives after its neighbors' digest goes in the page's next one.
 - A digest may point to a revision from another digest, as the one that undid a run or that a reversal went back to. Only its runs list the revisions that belong to it.
-- A dispute counts all of a page's remembered reversals, and is reported by each digest that adds to it.
+- A dispute counts all of a page's remembered reversals, and is reported by each digest that adds to it. A digest lists its disputes in the order of their first reversals in it.
 - Pages come out longest quiet first, and by title in a tie.

@@ -71,6 +71,14 @@ test "one time far in the future holds up only its own page, which a flush diges
   expect digester.next_waiting(minute(10)) is none
 }
 
+test "a page's quiet time counts from its latest save, even if the clock was set back" {
+  var digester = Digester.new(quiet: 10m, memory: 1h)
+  digester.save("Tea", "1 0 ann 10 a", at: 60)
+  digester.save("Tea", "2 1 ann 20 b", at: 1)
+  expect digester.poll(at: 10) == []
+  expect digester.poll(at: 11) == ["Tea: ann [1, 2]"]
+}
+
 test "a bad line changes nothing" {
   var digester = Digester.new(quiet: 0s, memory: 1h)
   expect digester.save("Tea", "1 0 ann ten a", at: 0) fails :bad_size

@@ -3,11 +3,13 @@
 import random
 import /core/digest { Digest }
 import /core/disputes { Dispute, Reversal }
+import /core/page { Arrival }
 import /core/runs { Run, Undo }
 import /digester { Digester }
 
 const quiet = 10m
 const memory = 40m
+const pages: List<Text> = ["Milk", "Tea"]
 
 data Edit { page: Text, revision: Int, parent: Int, editor: Text, size: Int, content: Int }
 data Seen { save: Edit, arrived: Moment, digested: Moment? }
@@ -124,43 +126,53 @@ fn reversals_of(saves: [Edit]) -> List<Reversal> {
   reversals
 }
 
-fn digest_of(saves: [Edit], episode: [Int]) -> Digest {
-  reversals = reversals_of(saves)
+// Disputes are in the order of their first reversals in the episode.
+fn disputes_of(reversals: [Reversal], episode: [Int]) -> List<Dispute> {
   var disputes = List<Dispute>()
-  for (first, second) in [("ann", "bo"), ("ann", "cy"), ("bo", "cy")] {
-    forth = reversals.filter(each => each.editor == first and each.reversed.has(second))
-    back = reversals.filter(each => each.editor == second and each.reversed.has(first))
-    both = forth + back
-    if forth.size > 0
-        and back.size > 0
-        and both.size >= 3
-        and both.any(each => episode.has(each.revision)) {
-      disputes.push(Dispute { first, second, reversals: both.size })
+  for reversal in reversals.filter(each => episode.has(each.revision)) {
+    for other in reversal.reversed.filter(each => each != reversal.editor) {
+      pair = [reversal.editor, other].sorted()
+      forth = reversals.count(each => each.editor == pair[0] and each.reversed.has(pair[1]))
+      back = reversals.count(each => each.editor == pair[1] and each.reversed.has(pair[0]))
+      if forth > 0 and back > 0 and forth + back >= 3 {
+        disputes.push_unique(Dispute { first: pair[0], second: pair[1], reversals: forth + back })
+      }
     }
   }
 
+  disputes
+}
+
+fn digest_of(saves: [Edit], episode: [Int]) -> Digest {
+  reversals = reversals_of(saves)
   Digest {
     page: saves[0].page,
     runs: runs_of(saves, episode),
     reversals: reversals.filter(each => episode.has(each.revision)),
-    disputes,
+    disputes: disputes_of(reversals, episode),
   }
 }
 
-type Model { seen: List<Seen> = [] }
+type Model { seen: List<Seen> = [] }  // In the order of their arrival.
 
-fn Model.push(edit self, save: Edit, now: Moment) -> Bool {
-  if @seen.any(each => each.save == save) { return false }
+fn Model.push(edit self, save: Edit, now: Moment) -> Arrival {
+  for each in @seen {
+    if each.save == save { return :replayed }
+    if each.save.page == save.page and each.save.revision == save.revision { return :conflicting }
+  }
+
   @seen.retain(each => now - (each.digested else now) <= memory)
   @seen.push(Seen { save, arrived: now, digested: none })
-  true
+  :accepted
 }
 
-// Digests the page if its waiting saves all arrived at least `idle` ago.
-fn Model.digest(edit self, page: Str, idle: Duration, now: Moment) -> Digest? {
+fn Model.active_at(self, page: Str) -> Moment? {
+  @seen.last_where(each => each.save.page == page and each.digested is none)?.arrived
+}
+
+fn Model.digest(edit self, page: Str, now: Moment) -> Digest {
   known = @seen.filter(each => each.save.page == page)
   waiting = known.filter(each => each.digested is none)
-  if waiting.is_empty() or waiting.any(each => now - each.arrived < idle) { return none }
   for edit each in @seen {
     if each.save.page == page and each.digested is none { each.digested = now }
   }
@@ -168,13 +180,21 @@ fn Model.digest(edit self, page: Str, idle: Duration, now: Moment) -> Digest? {
   digest_of(in_order(known.map(each => each.save)), waiting.map(each => each.save.revision))
 }
 
+fn Model.drain(edit self, is_flush: Bool, now: Moment) -> List<Digest> {
+  active = pages.filter_map(page => (try @active_at(page), page))
+  var digests = List<Digest>()
+  for (at, page) in active.sorted() {
+    if is_flush or now - at >= quiet { digests.push(@digest(page, now)) }
+  }
+
+  digests
+}
+
 fn drain(edit digester: Digester, is_flush: Bool, now: Moment) -> List<Digest> {
   var digests = List<Digest>()
   loop {
     next = if is_flush { digester.next_waiting(now) } else { digester.next_quiet(now) }
-    var digest = next else return digests.sorted_by(each => each.page[..])
-    digest.disputes.sort_by(dispute => (dispute.first[..], dispute.second[..]))
-    digests.push(digest)
+    digests.push(next else return digests)
   }
 }
 
@@ -213,7 +233,6 @@ type Links = straight | forked | tangled
 
 fn compare_on_feed(seed: u64, links: Links, is_renumbered: Bool) {
   var rng = random.new(seed)
-  pages = ["Milk", "Tea"]
   milk = made_up_history(edit rng, pages[0], links, is_renumbered)
   tea = made_up_history(edit rng, pages[1], links, is_renumbered)
   feed = List.filled_by(milk.size, at => [milk[at], tea[at]]).flat_map(pair => pair)
@@ -222,17 +241,28 @@ fn compare_on_feed(seed: u64, links: Links, is_renumbered: Bool) {
   for position in 0..feed.size + 5 {
     // Each line is drawn from the last few, so some come late, some twice and some never.
     for _ in 0..2 {
-      save = feed.get(position - rng.below(6)) else continue
-      expect digester.push(save.line(), now)
-        == if model.push(save, now) { :accepted } else { :replayed }
+      drawn = feed.get(position - rng.below(6)) else continue
+      save = match rng.below(60) {
+        0 => Edit { ..drawn, editor: "dee" }
+        1 => Edit { ..drawn, size: drawn.size + 1 }
+        2 => Edit { ..drawn, content: drawn.content + 1 }
+        3 if links is not :straight => Edit { ..drawn, parent: drawn.parent + 1 }
+        else => drawn
+      }
+
+      expect digester.push(save.line(), now) == model.push(save, now)
     }
 
-    now += [0m, 0m, 0m, 1m, 1m, 1m, 9m, 10m, 30m][rng.below(9)]
+    // Now and then, the caller's clock is set back.
+    now += if rng.below(40) == 0 {
+      -11m
+    } else {
+      [0m, 0m, 0m, 1m, 1m, 1m, 9m, 10m, 30m][rng.below(9)]
+    }
+
     is_flush = position == feed.size + 4 or rng.below(30) == 0
     if is_flush or rng.below(3) > 0 {
-      idle = if is_flush { 0m } else { quiet }
-      expect drain(edit digester, is_flush, now)
-        == pages.filter_map(page => model.digest(page, idle, now))
+      expect drain(edit digester, is_flush, now) == model.drain(is_flush, now)
     }
   }
 }
