@@ -39,7 +39,7 @@ pub spec fn is_faithful(digest: Digest, history: [Revision], saves: Map<Revision
       and has_undone(dispute.second, dispute.first, history, saves)
   }
 
-  has_unbroken_runs and has_real_undos and has_mutual_disputes
+  order.is_repaired(history, saves) and has_unbroken_runs and has_real_undos and has_mutual_disputes
 }
 
 // Says that a fingerprint from before `revision` came back after it.
