@@ -77,6 +77,58 @@ pub fn repair(saves: Map<Revision, Save>) -> List<Revision> {
   order
 }
 
+// Only one order is a repaired one, so the order in which the saves arrived makes no difference.
+pub proof fn arrival_is_ignored(
+  order: [Revision],
+  saves: Map<Revision, Save>,
+  other_order: [Revision],
+  shuffled: Map<Revision, Save>,
+) {
+  require saves == shuffled, is_repaired(order, saves), is_repaired(other_order, shuffled)
+
+  claim order == other_order
+
+  same_saves(other_order, shuffled, saves)
+  chains_agree(order, other_order, saves)
+}
+
+// A save only comes before its parent if the links lead from it, save by save, back to itself.
+pub proof fn parents_come_first(
+  order: [Revision],
+  at: Int,
+  later: Int,
+  saves: Map<Revision, Save>,
+) {
+  require is_repaired(order, saves), 0 <= at <= later < order.size
+  require is_parent(order[later], order[at], saves)
+
+  claim every between in at..later { is_parent(order[between], order[between + 1], saves) }
+}
+
+// A wiki numbers its revisions as they're saved. However many of them are missing, such a history
+// comes out in its true order.
+pub proof fn a_straight_history_is_restored(
+  history: [Revision],
+  order: [Revision],
+  saves: Map<Revision, Save>,
+) {
+  require is_repaired(order, saves), is_order_of(history, saves)
+  require every at in 0..history.size {
+    every later in at + 1..history.size { history[at] < history[later] }
+  }
+
+  require every at, parent in history {
+    every child_at, child in history {
+      if is_parent(parent, child, saves) { child_at == at + 1 }
+    }
+  }
+
+  claim order == history
+
+  straight_is_repaired(history, saves)
+  chains_agree(order, history, saves)
+}
+
 // The other revisions follow the ends, since links that form a loop have no end to start from.
 fn chain_ends_first(saves: Map<Revision, Save>) -> List<Revision> {
   claim every revision, _ in saves { result.has(revision) }
