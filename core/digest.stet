@@ -1,5 +1,7 @@
 // Makes the digest of one episode on a page.
 
+part faithful
+
 import ./disputes { Dispute, Reversal }
 import ./feed { Revision, Save }
 import ./order
@@ -16,70 +18,6 @@ pub data Digest {
 // How many times the digest lists a revision.
 pub spec fn Digest.count_of(self, revision: Revision) -> Int {
   @runs.flat_map(run => run.revisions).count_of(revision)
-}
-
-// Says that the saves bear out what the digest reports as merged, undone and disputed.
-pub spec fn is_faithful(digest: Digest, history: [Revision], saves: Map<Revision, Save>) -> Bool {
-  has_unbroken_runs = every run in digest.runs {
-    runs.is_unbroken(run.revisions, run.editor, saves)
-  }
-
-  has_real_undos = every run in digest.runs {
-    every revision in run.revisions {
-      if run.undone is some(undo) {
-        is_undone(revision, undo, history, saves)
-          and content_of(revision, saves) != newest_content(history, saves)
-      }
-    }
-  }
-
-  has_mutual_disputes = every dispute in digest.disputes {
-    dispute.first != dispute.second
-      and has_undone(dispute.first, dispute.second, history, saves)
-      and has_undone(dispute.second, dispute.first, history, saves)
-  }
-
-  order.is_repaired(history, saves) and has_unbroken_runs and has_real_undos and has_mutual_disputes
-}
-
-// Says that a fingerprint from before `revision` came back after it.
-spec fn is_undone(
-  revision: Revision,
-  undo: Undo,
-  history: [Revision],
-  saves: Map<Revision, Save>,
-) -> Bool {
-  content_of(undo.back_to, saves) is not none
-    and content_of(undo.back_to, saves) == content_of(undo.by, saves)
-    and any at, each in history {
-      each == revision and history[..at].has(undo.back_to) and history[at + 1..].has(undo.by)
-    }
-}
-
-// Says that a save by `editor` brought back a fingerprint from before a save by `other`.
-spec fn has_undone(
-  editor: Text,
-  other: Text,
-  history: [Revision],
-  saves: Map<Revision, Save>,
-) -> Bool {
-  any to in 0..history.size {
-    any undone in to + 1..history.size {
-      any at in undone + 1..history.size {
-        content_of(history[to], saves) == content_of(history[at], saves)
-          and saves.get(history[at])?.editor == editor
-          and saves.get(history[undone])?.editor == other
-      }
-    }
-  }
-}
-
-spec fn content_of(revision: Revision, saves: Map<Revision, Save>) -> Text? {
-  saves.get(revision)?.fingerprint
-}
-
-spec fn newest_content(history: [Revision], saves: Map<Revision, Save>) -> Text? {
-  content_of(try history.last(), saves)
 }
 
 // Digests the revisions in `episode`. The page's other saves are only there to be compared with.
