@@ -43,14 +43,25 @@ pub fn summarize(page: Str, saves: Map<Revision, Save>, episode: Set<Revision>) 
 
 fn find_undone(history: [Revision], saves: Map<Revision, Save>) -> Map<Revision, Undo> {
   proved require every revision in history { saves.has(revision) }
+  proved require every revision: Revision { history.count_of(revision) <= 1 }
+  claim every at, revision in history { is_fate(result.get(revision), at, history, saves) }
   claim every revision, undo in result {
     is_undone(revision, undo, history, saves)
       and content_of(revision, saves) != newest_content(history, saves)
   }
 
   fingerprints = history.map(revision => saves[revision].fingerprint[..])
+  prove fingerprints == fingerprints_of(history, saves)
   var undone = Map<Revision, Undo>()
   for at, undoing in returns.find_undoings(fingerprints) {
+    invariant every done in 0..at { is_fate(undone.get(history[done]), done, history, saves) }
+    invariant every later in at..history.size { not undone.has(history[later]) }
+
+    prove every other in 0..history.size { other == at or history[other] != history[at] } by {
+      if other < at and history[other] == history[at] { count_of_repeated(history, other, at) }
+      if other > at and history[other] == history[at] { count_of_repeated(history, at, other) }
+    }
+
     if undoing is some(back) {
       undone[history[at]] = Undo { by: history[back.at], back_to: history[back.to] }
     }

@@ -17,13 +17,36 @@ pub spec fn is_faithful(digest: Digest, history: [Revision], saves: Map<Revision
     }
   }
 
+  has_every_undo = every run in digest.runs {
+    every at, revision in history {
+      if run.revisions.has(revision) { is_fate(run.undone, at, history, saves) }
+    }
+  }
+
   has_mutual_disputes = every dispute in digest.disputes {
     dispute.first != dispute.second
       and has_undone(dispute.first, dispute.second, history, saves)
       and has_undone(dispute.second, dispute.first, history, saves)
   }
 
-  order.is_repaired(history, saves) and has_unbroken_runs and has_real_undos and has_mutual_disputes
+  order.is_repaired(history, saves)
+    and has_unbroken_runs
+    and has_real_undos
+    and has_every_undo
+    and has_mutual_disputes
+}
+
+// Says that `undone` is none if the save at `at` survives, and otherwise names what undid it.
+spec fn is_fate(undone: Undo?, at: Int, history: [Revision], saves: Map<Revision, Save>) -> Bool {
+  fingerprints = fingerprints_of(history, saves)
+  undo = undone else return returns.survives(fingerprints, at)
+  any to in 0..history.size {
+    any by in 0..history.size {
+      undo.back_to == history[to]
+        and undo.by == history[by]
+        and returns.is_undoing(fingerprints, to, at, by)
+    }
+  }
 }
 
 // Says that a fingerprint from before `revision` came back after it.
@@ -64,4 +87,8 @@ spec fn content_of(revision: Revision, saves: Map<Revision, Save>) -> Text? {
 
 spec fn newest_content(history: [Revision], saves: Map<Revision, Save>) -> Text? {
   content_of(try history.last(), saves)
+}
+
+spec fn fingerprints_of(history: [Revision], saves: Map<Revision, Save>) -> [Str] {
+  history.map(revision => content_of(revision, saves) else "")
 }

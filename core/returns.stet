@@ -10,10 +10,29 @@ pub spec fn is_return_over(fingerprints: [Str], back: Return, undone: Int) -> Bo
 }
 
 // Says that `to` is the latest save before `at` with the same content.
-spec fn is_latest_match(fingerprints: [Str], to: Int, at: Int) -> Bool {
+pub spec fn is_latest_match(fingerprints: [Str], to: Int, at: Int) -> Bool {
   0 <= to < at < fingerprints.size
     and fingerprints[to] == fingerprints[at]
     and every between in to + 1..at { fingerprints[between] != fingerprints[at] }
+}
+
+// Says that the save at `by` comes after the one at `at`, and went back to one before it.
+spec fn passes_over(fingerprints: [Str], by: Int, at: Int) -> Bool {
+  at < by and any to in 0..at { is_latest_match(fingerprints, to, by) }
+}
+
+// A save survives unless a return that survives has passed over it.
+pub spec fn survives(fingerprints: [Str], at: Int) -> Bool {
+  decreases fingerprints.size - at
+
+  every by in at + 1..fingerprints.size {
+    not (passes_over(fingerprints, by, at) and survives(fingerprints, by))
+  }
+}
+
+// Says that the save at `at` was undone when the one at `by` went back to the one at `to`.
+pub spec fn is_undoing(fingerprints: [Str], to: Int, at: Int, by: Int) -> Bool {
+  to < at < by and is_latest_match(fingerprints, to, by) and survives(fingerprints, by)
 }
 
 // For each save, gives the return that left it undone, or none if it survived. A return that was
@@ -24,6 +43,11 @@ pub fn find_undoings(fingerprints: [Str]) -> List<Return?> {
     if undoing is some(back) {
       is_return_over(fingerprints, back, at) and result[back.at] is none
     }
+  }
+
+  claim every at, undoing in result { (undoing is none) == survives(fingerprints, at) }
+  claim every at, undoing in result {
+    if undoing is some(back) { is_undoing(fingerprints, back.to, at, back.at) }
   }
 
   // A return that survives undoes everything since its content was last there.
@@ -52,9 +76,26 @@ pub fn find_undoings(fingerprints: [Str]) -> List<Return?> {
       }
     }
 
+    invariant every at in left..fingerprints.size {
+      (undoings[at] is none) == survives(fingerprints, at)
+    }
+
+    invariant every at, undoing in undoings {
+      if undoing is some(back) { is_undoing(fingerprints, back.to, at, back.at) }
+    }
+
+    invariant every by in left..fingerprints.size {
+      not (passes_over(fingerprints, by, left - 1) and survives(fingerprints, by))
+    }
+
     survivor = left - 1
+    prove survives(fingerprints, survivor)
     left = survivor
     if matches[survivor] is some(to) {
+      prove every at in to + 1..survivor {
+        passes_over(fingerprints, survivor, at) and not survives(fingerprints, at)
+      }
+
       undoings[to + 1..survivor].fill(Return { to, at: survivor })
       left = to + 1
     }
