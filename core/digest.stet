@@ -5,7 +5,7 @@ part faithful
 import ./disputes { Dispute, Reversal }
 import ./feed { Revision, Save }
 import ./order
-import ./returns
+import ./returns { Removal }
 import ./runs { Run, Undo }
 
 pub data Digest {
@@ -76,11 +76,25 @@ fn find_reversals(history: [Revision], saves: Map<Revision, Save>) -> List<Rever
     every other in reversal.reversed { has_undone(reversal.editor, other, history, saves) }
   }
 
+  claim result.map(reversal => reversal.revision) == reversing_saves(history, saves)
+  claim every reversal in result { is_real_reversal(reversal, history, saves) }
+
   fingerprints = history.map(revision => saves[revision].fingerprint[..])
-  returns.find_removals(fingerprints).map(removal => Reversal {
+  prove fingerprints == fingerprints_of(history, saves)
+  returns.find_removals(fingerprints).map(removal => describe(removal, history, saves))
+}
+
+fn describe(removal: Removal, history: [Revision], saves: Map<Revision, Save>) -> Reversal {
+  proved require every revision in history { saves.has(revision) }
+  proved require returns.is_real(removal, fingerprints_of(history, saves))
+  proved require returns.is_whole(removal, fingerprints_of(history, saves))
+  claim is_reversal_at(result, removal.back.at, history, saves)
+  claim every other in result.reversed { has_undone(result.editor, other, history, saves) }
+
+  Reversal {
     revision: history[removal.back.at],
     editor: saves[history[removal.back.at]].editor,
     back_to: history[removal.back.to],
     reversed: Set.of(removal.removed.map(at => saves[history[at]].editor)).into_list(),
-  })
+  }
 }

@@ -23,6 +23,12 @@ pub spec fn is_faithful(digest: Digest, history: [Revision], saves: Map<Revision
     }
   }
 
+  has_every_reversal = digest.reversals.map(reversal => reversal.revision)
+    == reversing_saves(history, saves).filter(revision => digest.count_of(revision) > 0)
+  has_real_reversals = every reversal in digest.reversals {
+    is_real_reversal(reversal, history, saves)
+  }
+
   has_mutual_disputes = every dispute in digest.disputes {
     dispute.first != dispute.second
       and has_undone(dispute.first, dispute.second, history, saves)
@@ -33,6 +39,8 @@ pub spec fn is_faithful(digest: Digest, history: [Revision], saves: Map<Revision
     and has_unbroken_runs
     and has_real_undos
     and has_every_undo
+    and has_every_reversal
+    and has_real_reversals
     and has_mutual_disputes
 }
 
@@ -63,6 +71,48 @@ spec fn is_undone(
     }
 }
 
+// The saves that changed the page back to earlier content, oldest first.
+spec fn reversing_saves(history: [Revision], saves: Map<Revision, Save>) -> [Revision] {
+  range_list(0, history.size)
+    .filter(at => returns.is_reversal(fingerprints_of(history, saves), at))
+    .map(at => history[at])
+}
+
+spec fn is_real_reversal(
+  reversal: Reversal,
+  history: [Revision],
+  saves: Map<Revision, Save>,
+) -> Bool {
+  any at in 0..history.size { is_reversal_at(reversal, at, history, saves) }
+}
+
+// Says that the reversal is the save at `at`, that it went back to the latest save with the same
+// fingerprint, and that it names each editor whose change it removed, once.
+spec fn is_reversal_at(
+  reversal: Reversal,
+  at: Int,
+  history: [Revision],
+  saves: Map<Revision, Save>,
+) -> Bool {
+  history.get(at) == reversal.revision
+    and editor_at(at, history, saves) == reversal.editor
+    and (any to in 0..at {
+      history.get(to) == reversal.back_to
+        and returns.is_latest_match(fingerprints_of(history, saves), to, at)
+    })
+    and every other: Text {
+      reversal.reversed.count_of(other) == Int(reverses(at, other, history, saves))
+    }
+}
+
+// Says that the save at `at` removed a change by `other`.
+spec fn reverses(at: Int, other: Text, history: [Revision], saves: Map<Revision, Save>) -> Bool {
+  any removed in 0..at {
+    returns.removes(fingerprints_of(history, saves), at, removed)
+      and editor_at(removed, history, saves) == other
+  }
+}
+
 // Says that a save by `editor` brought back a fingerprint from before a save by `other`.
 spec fn has_undone(
   editor: Text,
@@ -79,6 +129,10 @@ spec fn has_undone(
       }
     }
   }
+}
+
+spec fn editor_at(at: Int, history: [Revision], saves: Map<Revision, Save>) -> Text? {
+  saves.get(try history.get(at))?.editor
 }
 
 spec fn content_of(revision: Revision, saves: Map<Revision, Save>) -> Text? {

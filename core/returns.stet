@@ -107,18 +107,63 @@ pub fn find_undoings(fingerprints: [Str]) -> List<Return?> {
 // A return, and the saves whose changes it took off the page when it was made.
 pub data Removal { back: Return, removed: List<Size> }
 
+// Says that the save at `by` brought back earlier content, and changed the page by doing so.
+pub spec fn is_reversal(fingerprints: [Str], by: Int) -> Bool {
+  passes_over(fingerprints, by, by - 1)
+}
+
+// Says that the save at `at` changed the page, and the one at `by` was the first to pass over it.
+pub spec fn removes(fingerprints: [Str], by: Int, at: Int) -> Bool {
+  passes_over(fingerprints, by, at) and is_standing(fingerprints, at, by)
+}
+
+spec fn is_standing(fingerprints: [Str], at: Int, until: Int) -> Bool {
+  0 <= at < until <= fingerprints.size
+    and (at == 0 or fingerprints[at] != fingerprints[at - 1])
+    and every by in at + 1..until { not passes_over(fingerprints, by, at) }
+}
+
 // Lists each return that changed the page, whether or not it survived. A save is only removed once,
 // by the first return that passes over it, and one that changed nothing is never removed.
 pub fn find_removals(fingerprints: [Str]) -> List<Removal> {
   claim every removal in result { is_real(removal, fingerprints) }
+  claim result.map(removal => removal.back.at)
+    == range_list(0, fingerprints.size).filter(at => is_reversal(fingerprints, at))
+  claim every removal in result { is_whole(removal, fingerprints) }
 
   var standing = List<Size>(), removals = List<Removal>()
   for at, found in latest_matches(fingerprints) {
     invariant every each in standing { each < at }
+    invariant every i in 0..standing.size {
+      every j in i + 1..standing.size { standing[i] < standing[j] }
+    }
 
+    invariant every each in standing { is_standing(fingerprints, each, at) }
+    invariant every each in 0..at {
+      if is_standing(fingerprints, each, at) { standing.has(each) }
+    }
+
+    invariant every removal in removals {
+      is_real(removal, fingerprints) and is_whole(removal, fingerprints)
+    }
+
+    invariant removals.map(removal => removal.back.at)
+      == range_list(0, at).filter(each => is_reversal(fingerprints, each))
+
+    prove every each in 0..at {
+      passes_over(fingerprints, at, each) == (found is some(to) and to < each)
+    }
+
+    prove is_reversal(fingerprints, at) == (found is some(to) and to < at - 1)
+    prove range_list(0, at + 1) == range_list(0, at) + [at]
     if found is some(to) {
       if to == at - 1 { continue }
       kept = standing.find_last_where(each => each <= to).map(last => last + 1) else 0
+      prove every i, each in standing { (i >= kept) == (each > to) }
+      prove every each in 0..fingerprints.size {
+        standing[kept..].has(each) == removes(fingerprints, at, each)
+      }
+
       removals.push(Removal { back: Return { to, at }, removed: standing.split_off(kept) })
     }
 
@@ -131,6 +176,12 @@ pub fn find_removals(fingerprints: [Str]) -> List<Removal> {
 pub spec fn is_real(removal: Removal, fingerprints: [Str]) -> Bool {
   is_latest_match(fingerprints, removal.back.to, removal.back.at)
     and every at in removal.removed { is_return_over(fingerprints, removal.back, at) }
+}
+
+pub spec fn is_whole(removal: Removal, fingerprints: [Str]) -> Bool {
+  every at in 0..fingerprints.size {
+    removal.removed.has(at) == removes(fingerprints, removal.back.at, at)
+  }
 }
 
 // For each save, gives the latest earlier one with the same content.
