@@ -1,6 +1,6 @@
 // Makes the digest of one episode on a page.
 
-part faithful
+part faithful, proofs/digest
 
 import ./disputes { Dispute, Reversal }
 import ./feed { Revision, Save }
@@ -33,12 +33,19 @@ pub fn summarize(page: Str, saves: Map<Revision, Save>, episode: Set<Revision>) 
   new_revisions = history.filter(revision => episode.has(revision))
   undone = find_undone(history, saves)
   reversals = find_reversals(history, saves)
-  Digest {
+  made = Digest {
     page,
     runs: runs.fold(new_revisions, saves, undone, history.first()),
     reversals: reversals.filter(reversal => episode.has(reversal.revision)),
     disputes: disputes.find(reversals, episode),
   }
+
+  prove every revision in history { (made.count_of(revision) > 0) == episode.has(revision) }
+  prove made.reversals.map(reversal => reversal.revision)
+    == reversing_saves(history, saves).filter(revision => episode.has(revision))
+  prove every revision in reversing_saves(history, saves) { history.has(revision) }
+  prove has_true_reversals(made, history, saves)
+  made
 }
 
 fn find_undone(history: [Revision], saves: Map<Revision, Save>) -> Map<Revision, Undo> {
@@ -78,10 +85,26 @@ fn find_reversals(history: [Revision], saves: Map<Revision, Save>) -> List<Rever
 
   claim result.map(reversal => reversal.revision) == reversing_saves(history, saves)
   claim every reversal in result { is_real_reversal(reversal, history, saves) }
+  claim every editor: Text {
+    every other: Text {
+      disputes.times_reversed(editor, other, result)
+        == times_reversed(editor, other, history, saves)
+    }
+  }
 
   fingerprints = history.map(revision => saves[revision].fingerprint[..])
   prove fingerprints == fingerprints_of(history, saves)
-  returns.find_removals(fingerprints).map(removal => describe(removal, history, saves))
+  reversals = returns.find_removals(fingerprints).map(removal => describe(removal, history, saves))
+  prove every editor: Text {
+    every other: Text {
+      disputes.times_reversed(editor, other, reversals)
+        == times_reversed(editor, other, history, saves)
+    }
+  } by {
+    counts_agree(editor, other, reversals, history.size, history, saves)
+  }
+
+  reversals
 }
 
 fn describe(removal: Removal, history: [Revision], saves: Map<Revision, Save>) -> Reversal {

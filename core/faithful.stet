@@ -2,12 +2,21 @@
 
 part of digest
 
-// Says that the saves bear out what the digest reports as merged, undone and disputed.
+// Says that the digest reports all that was merged, undone, reversed and disputed, and nothing
+// else.
 pub spec fn is_faithful(digest: Digest, history: [Revision], saves: Map<Revision, Save>) -> Bool {
-  has_unbroken_runs = every run in digest.runs {
-    runs.is_unbroken(run.revisions, run.editor, saves)
-  }
+  order.is_repaired(history, saves)
+    and has_true_runs(digest, saves)
+    and has_true_undos(digest, history, saves)
+    and has_true_reversals(digest, history, saves)
+    and has_true_disputes(digest, history, saves)
+}
 
+spec fn has_true_runs(digest: Digest, saves: Map<Revision, Save>) -> Bool {
+  every run in digest.runs { runs.is_unbroken(run.revisions, run.editor, saves) }
+}
+
+spec fn has_true_undos(digest: Digest, history: [Revision], saves: Map<Revision, Save>) -> Bool {
   has_real_undos = every run in digest.runs {
     every revision in run.revisions {
       if run.undone is some(undo) {
@@ -23,25 +32,51 @@ pub spec fn is_faithful(digest: Digest, history: [Revision], saves: Map<Revision
     }
   }
 
+  has_real_undos and has_every_undo
+}
+
+spec fn has_true_reversals(
+  digest: Digest,
+  history: [Revision],
+  saves: Map<Revision, Save>,
+) -> Bool {
   has_every_reversal = digest.reversals.map(reversal => reversal.revision)
     == reversing_saves(history, saves).filter(revision => digest.count_of(revision) > 0)
   has_real_reversals = every reversal in digest.reversals {
     is_real_reversal(reversal, history, saves)
   }
 
+  has_every_reversal and has_real_reversals
+}
+
+spec fn has_true_disputes(digest: Digest, history: [Revision], saves: Map<Revision, Save>) -> Bool {
   has_mutual_disputes = every dispute in digest.disputes {
     dispute.first != dispute.second
       and has_undone(dispute.first, dispute.second, history, saves)
       and has_undone(dispute.second, dispute.first, history, saves)
   }
 
-  order.is_repaired(history, saves)
-    and has_unbroken_runs
-    and has_real_undos
-    and has_every_undo
-    and has_every_reversal
-    and has_real_reversals
-    and has_mutual_disputes
+  has_every_dispute = every first: Text {
+    every second: Text {
+      is_new = disputes.has_reversed(first, second, digest.reversals)
+        or disputes.has_reversed(second, first, digest.reversals)
+      is_due = disputes.is_dispute(
+        times_reversed(first, second, history, saves),
+        times_reversed(second, first, history, saves),
+      )
+      disputes.times_listed(first, second, digest.disputes)
+        == Int(first < second and is_new and is_due)
+    }
+  }
+
+  has_true_counts = every dispute in digest.disputes {
+    dispute.reversals >= 3
+      and dispute.reversals
+        == times_reversed(dispute.first, dispute.second, history, saves)
+          + times_reversed(dispute.second, dispute.first, history, saves)
+  }
+
+  has_mutual_disputes and has_every_dispute and has_true_counts
 }
 
 // Says that `undone` is none if the save at `at` survives, and otherwise names what undid it.
@@ -103,6 +138,17 @@ spec fn is_reversal_at(
     and every other: Text {
       reversal.reversed.count_of(other) == Int(reverses(at, other, history, saves))
     }
+}
+
+// How many saves by `editor` removed a change by `other`.
+spec fn times_reversed(
+  editor: Text,
+  other: Text,
+  history: [Revision],
+  saves: Map<Revision, Save>,
+) -> Int {
+  range_list(0, history.size)
+    .count(at => editor_at(at, history, saves) == editor and reverses(at, other, history, saves))
 }
 
 // Says that the save at `at` removed a change by `other`.

@@ -1,0 +1,49 @@
+// The lemmas that the claims about a digest need.
+
+part of digest
+
+// Counting the reversals that the first `size` saves made is the same as counting those saves.
+proof fn counts_agree(
+  editor: Text,
+  other: Text,
+  reversals: [Reversal],
+  size: Int,
+  history: [Revision],
+  saves: Map<Revision, Save>,
+) {
+  require 0 <= size <= history.size
+  require are_at(
+    reversals,
+    range_list(0, size).filter(at => returns.is_reversal(fingerprints_of(history, saves), at)),
+    history,
+    saves,
+  )
+
+  claim disputes.times_reversed(editor, other, reversals) == range_list(0, size)
+    .count(at => editor_at(at, history, saves) == editor and reverses(at, other, history, saves))
+  decreases size
+
+  if size > 0 {
+    prove range_list(0, size) == range_list(0, size - 1) + [size - 1]
+    if returns.is_reversal(fingerprints_of(history, saves), size - 1) {
+      last = reversals.size - 1
+      prove is_reversal_at(reversals[last], size - 1, history, saves)
+      prove reversals == reversals[..last] + [reversals[last]]
+      prove reversals[last].reversed.has(other) == reverses(size - 1, other, history, saves)
+      counts_agree(editor, other, reversals[..last], size - 1, history, saves)
+    } else {
+      prove not reverses(size - 1, other, history, saves)
+      counts_agree(editor, other, reversals, size - 1, history, saves)
+    }
+  }
+}
+
+spec fn are_at(
+  reversals: [Reversal],
+  positions: [Int],
+  history: [Revision],
+  saves: Map<Revision, Save>,
+) -> Bool {
+  reversals.size == positions.size
+    and every i, reversal in reversals { is_reversal_at(reversal, positions[i], history, saves) }
+}
