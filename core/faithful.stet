@@ -6,14 +6,21 @@ part of digest
 // else.
 pub spec fn is_faithful(digest: Digest, history: [Revision], saves: Map<Revision, Save>) -> Bool {
   order.is_repaired(history, saves)
-    and has_true_runs(digest, saves)
+    and has_true_runs(digest, history, saves)
     and has_true_undos(digest, history, saves)
     and has_true_reversals(digest, history, saves)
     and has_true_disputes(digest, history, saves)
 }
 
-spec fn has_true_runs(digest: Digest, saves: Map<Revision, Save>) -> Bool {
-  every run in digest.runs { runs.is_unbroken(run.revisions, run.editor, saves) }
+spec fn has_true_runs(digest: Digest, history: [Revision], saves: Map<Revision, Save>) -> Bool {
+  is_in_order = digest.runs.flat_map(run => run.revisions)
+    == history.filter(revision => digest.count_of(revision) > 0)
+  has_unbroken_runs = every run in digest.runs {
+    runs.is_unbroken(run.revisions, run.editor, saves)
+  }
+
+  has_true_sizes = every run in digest.runs { runs.is_measured(run, saves, history.first()) }
+  is_in_order and has_unbroken_runs and has_true_sizes and runs.are_fully_merged(digest.runs, saves)
 }
 
 spec fn has_true_undos(digest: Digest, history: [Revision], saves: Map<Revision, Save>) -> Bool {

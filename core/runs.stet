@@ -24,6 +24,34 @@ pub spec fn is_unbroken(revisions: [Revision], editor: Str, saves: Map<Revision,
   }
 }
 
+// Says that the run's size, its change and its gap are as `Run` describes them.
+pub spec fn is_measured(run: Run, saves: Map<Revision, Save>, oldest: Revision?) -> Bool {
+  first = run.revisions.first() else return false
+  is_sized = saves.get(run.revisions[run.revisions.size - 1])?.size == run.size
+  is_sized and match size_before_save(first, saves) {
+    some(before) =>
+      run.size_change is some(change) and change == run.size - before and not run.is_after_gap
+    none => run.size_change is none and run.is_after_gap == (first != oldest)
+  }
+}
+
+spec fn size_before_save(revision: Revision, saves: Map<Revision, Save>) -> ByteCount? {
+  parent = (try saves.get(revision)).parent else return 0
+  saves.get(parent)?.size
+}
+
+// Says that no run could have been merged with the one before it.
+pub spec fn are_fully_merged(runs: [Run], saves: Map<Revision, Save>) -> Bool {
+  every at in 1..runs.size { not could_merge(runs[at - 1], runs[at], saves) }
+}
+
+spec fn could_merge(run: Run, next: Run, saves: Map<Revision, Save>) -> Bool {
+  run.editor == next.editor
+    and run.undone == next.undone
+    and next.revisions.first() is some(first)
+    and saves.get(first)?.parent == run.revisions.last()
+}
+
 // Folds some of a page's revisions, which are in order. `oldest` is the first that's known of all.
 pub fn fold(
   revisions: [Revision],
@@ -38,12 +66,21 @@ pub fn fold(
     every revision in run.revisions { undone.get(revision) == run.undone }
   }
 
+  claim every run in result { is_measured(run, saves, oldest) }
+  claim are_fully_merged(result, saves)
+
   var runs = List<Run>(), size_before: ByteCount? = none
   for at, revision in revisions {
     invariant runs.flat_map(run => run.revisions) == revisions[..at]
     invariant every run in runs { is_unbroken(run.revisions, run.editor, saves) }
     invariant every run in runs {
       every each in run.revisions { undone.get(each) == run.undone }
+    }
+
+    invariant every run in runs { is_measured(run, saves, oldest) }
+    invariant are_fully_merged(runs, saves)
+    invariant if runs.last() is some(run) {
+      size_before == size_before_save(run.revisions[0], saves)
     }
 
     save = saves[revision]
