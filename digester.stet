@@ -7,7 +7,7 @@ import sorted { SortedMap }
 import ./core/digest { Digest, is_faithful }
 import ./core/feed { BadLine, Line, Revision }
 import ./core/order
-import ./core/page { Arrival, Page, Status, arrival_of, is_kept_or_expired }
+import ./core/page { Arrival, Page, Status, arrival_of, is_expired, is_kept_or_expired }
 
 pub type Period = Duration where it >= 0s
 
@@ -24,6 +24,13 @@ pub type Digester {
     if page.active_at is some(at) { @active.has((at, title)) }
   }
   claim every entry in @active.entries() { @active_at(entry.key.1) == entry.key.0 }
+  claim is_heap(@digested.items(), is_earlier)
+  claim every title: Text {
+    every revision: Revision {
+      if @status(title, revision) is :digested(_, at) { @digested.items().has((at, title)) }
+    }
+  }
+  claim every _, page in @pages { not page.saves.is_empty() }
 
 spec fn Digester.status(self, title: Text, revision: Revision) -> Status {
   if @pages.get(title) is some(page) { page.status(revision) } else { :unknown }
@@ -33,6 +40,12 @@ spec fn Digester.active_at(self, title: Text) -> Moment? { (try @pages.get(title
 
 spec fn Digester.is_quiet(self, title: Text, now: Moment) -> Bool {
   @active_at(title) is some(at) and now - at >= @quiet
+}
+
+spec fn Digester.is_within_memory(self, now: Moment) -> Bool {
+  every title: Text {
+    every revision: Revision { not is_expired(@status(title, revision), now, @memory) }
+  }
 }
 
 // Says that the caller was told what became of the line, and that if it was accepted, its revision
@@ -96,6 +109,8 @@ export fn Digester.push(edit self, bytes: [u8], now: Moment) -> Arrival fails Ba
     fails and identical(self, old self)
   }
 
+  claim if succeeds and result is :accepted { @is_within_memory(now) }
+
   arrival = @add(feed.parse(bytes), now)
 
   // Only a new save makes old ones expire. So the replay that follows a long outage finds all that
@@ -132,16 +147,17 @@ fn Digester.add(edit self, take line: Line, now: Moment) -> Arrival {
 }
 
 fn Digester.forget(edit self, now: Moment) {
-  claim has_only_expired(old self, self, now)
+  claim has_only_expired(old self, self, now) and @is_within_memory(now)
 
-  while @digested.peek() is some((at, _)) and now - at > @memory {
-    (_, title) = @digested.pop(is_earlier) else panic("the heap has a first item")
+  while @digested.peek() is some((at, title)) and now - at > @memory {
     @forget_on_page(title, now)
+    @digested.pop(is_earlier)
   }
 }
 
 fn Digester.forget_on_page(edit self, title: Text, now: Moment) {
-  claim has_only_expired(old self, self, now)
+  claim has_only_expired(old self, self, now) and identical(@digested, old @digested)
+  claim every revision: Revision { not is_expired(@status(title, revision), now, @memory) }
 
   // The page is gone if this digest expired along with an earlier one.
   edit page = @pages.get(title) else return

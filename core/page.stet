@@ -87,12 +87,18 @@ pub spec fn is_kept_or_expired(was: Status, status: Status, now: Moment, memory:
   status == was or (status is :unknown and was is :digested(_, at) and now - at > memory)
 }
 
+pub spec fn is_expired(status: Status, now: Moment, memory: Duration) -> Bool {
+  status is :digested(_, at) and now - at > memory
+}
+
 // Forgets the saves that were digested more than `memory` ago.
 pub fn Page.forget(edit self, now: Moment, memory: Duration) {
   claim @active_at == old @active_at
   claim every revision: Revision {
     is_kept_or_expired((old self).status(revision), @status(revision), now, memory)
   }
+
+  claim every revision: Revision { not is_expired(@status(revision), now, memory) }
 
   @saves.retain((revision, _) => not (@digested_at.get(revision) is some(at) and now - at > memory))
   @digested_at.retain((revision, _) => @saves.has(revision))
