@@ -42,6 +42,13 @@ spec fn Digester.is_quiet(self, title: Text, now: Moment) -> Bool {
   @active_at(title) is some(at) and now - at >= @quiet
 }
 
+// Says that no page has been quiet for longer than this one, or for as long with an earlier title.
+spec fn Digester.is_next(self, title: Text) -> Bool {
+  @active_at(title) is some(at) and every other: Text {
+    if @active_at(other) is some(other_at) { (at, title) <= (other_at, other) }
+  }
+}
+
 spec fn Digester.is_within_memory(self, now: Moment) -> Bool {
   every title: Text {
     every revision: Revision { not is_expired(@status(title, revision), now, @memory) }
@@ -110,6 +117,7 @@ export fn Digester.push(edit self, bytes: [u8], now: Moment) -> Arrival fails Ba
   }
 
   claim if succeeds and result is :accepted { @is_within_memory(now) }
+  claim terminates
 
   arrival = @add(feed.parse(bytes), now)
 
@@ -150,6 +158,8 @@ fn Digester.forget(edit self, now: Moment) {
   claim has_only_expired(old self, self, now) and @is_within_memory(now)
 
   while @digested.peek() is some((at, title)) and now - at > @memory {
+    decreases @digested.size
+
     @forget_on_page(title, now)
     @digested.pop(is_earlier)
   }
@@ -193,6 +203,9 @@ export fn Digester.next_quiet(edit self, now: Moment) -> Digest? {
     is_faithful(digest, order.repair(saves), saves)
   }
 
+  claim if result is some(digest) { (old self).is_next(digest.page) }
+  claim terminates
+
   (active_at, _) = (try @active.first()).key
   if now - active_at < @quiet { return none }
   @next_waiting(now)
@@ -214,6 +227,9 @@ export fn Digester.next_waiting(edit self, now: Moment) -> Digest? {
     saves = (old @pages)[digest.page].saves
     is_faithful(digest, order.repair(saves), saves)
   }
+
+  claim if result is some(digest) { (old self).is_next(digest.page) }
+  claim terminates
 
   (_, title) = (try @active.pop_first()).key
   @digested.push((now, title), is_earlier)

@@ -164,6 +164,7 @@ fn take_chain(
 
   var chain = List<Revision>(), next: Revision? = end
   while next is some(revision) and unplaced.swap_remove(revision) {
+    decreases unplaced.size
     invariant next == end or not unplaced.has(end)
     invariant if chain.size > 0 {
       chain[0] == end
