@@ -20,8 +20,39 @@ pub table BadLine | message: Str {
   no_fingerprint  | "the fingerprint is empty"
 }
 
+spec fn fields_of(bytes: [u8]) -> [[u8]] {
+  without_last(without_last(bytes, '\n'), '\r').parts('\t')
+}
+
+spec fn without_last(bytes: [u8], byte: u8) -> [u8] {
+  if bytes.last() == byte { bytes[..bytes.size - 1] } else { bytes }
+}
+
+// Says that the fields are the line's, with its texts byte for byte.
+spec fn are_fields_of(line: Line, fields: [[u8]]) -> Bool {
+  fields.size == 6
+    and fields[0] == line.page.bytes
+    and fields[1].parse_digits(10) == line.revision
+    and fields[2].parse_digits(10) == (line.save.parent else 0)
+    and fields[3] == line.save.editor.bytes
+    and fields[4].parse_digits(10) == line.save.size
+    and fields[5] == line.save.fingerprint.bytes
+}
+
+spec fn are_readable(fields: [[u8]]) -> Bool {
+  fields.size == 6
+    and (every field in fields { field.size > 0 })
+    and fields[1].parse_digits(10) is some(revision)
+    and revision >= 1
+    and fields[2].parse_digits(10) is not none
+    and fields[4].parse_digits(10) is not none
+}
+
 // Reads a page, revision, parent, editor, size and fingerprint, with tabs between them.
 pub fn parse(bytes: [u8]) -> Line fails BadLine {
+  claim succeeds == (is_utf8(bytes) and are_readable(fields_of(bytes)))
+  claim if succeeds { are_fields_of(result, fields_of(bytes)) }
+
   text = bytes.utf8() else fail :not_utf8
   fields = text.trim_suffix("\n").trim_suffix("\r").split('\t').list()
   [page, revision, parent, editor, size, fingerprint] = fields else fail :not_six_fields

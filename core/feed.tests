@@ -14,6 +14,7 @@ test "a bad line is refused, with the reason" {
   expect parse("") fails :not_six_fields
   expect parse("Tea\t2\t1\tann\t5") fails :not_six_fields
   expect parse("Tea\t2\t1\tann\t5\ta\nTea\t3\t2\tann\t5\tb") fails :not_six_fields
+  expect parse("Tea\t2\t1\tann\t5\ta\t") fails :not_six_fields
   expect parse("\t2\t1\tann\t5\ta") fails :no_page
   expect parse("Tea\t0\t1\tann\t5\ta") fails :bad_revision
   expect parse("Tea\t2\t1\t\t5\ta") fails :no_editor
@@ -30,4 +31,13 @@ test "a number is only digits, and fits in 63 bits" {
 test "any numbers in range read back" (revision: Revision, parent: Revision?, size: ByteCount) {
   line = parse("Tea\t{revision}\t{parent else 0}\tann\t{size}\ta")
   expect line.revision == revision and line.save.parent == parent and line.save.size == size
+}
+
+test "titles, names and fingerprints are kept byte for byte" {
+  text = each(" ", " Ann Lee ", "Ann_Lee", "e\u{301}", "\u{feff}A", "0aF9".repeat(64))
+  expect parse("{text}\t2\t1\t{text}\t5\t{text}\r\n") == Line {
+    page: text,
+    revision: 2,
+    save: Save { parent: 1, editor: text, size: 5, fingerprint: text },
+  }
 }
