@@ -175,8 +175,6 @@ fn take_chain(
       next == end
     }
 
-    invariant every at in 0..chain.size - 1 { is_parent(chain[at + 1], chain[at], saves) }
-
     chain.push(revision)
     next = saves[revision].parent
   }

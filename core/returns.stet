@@ -68,14 +68,13 @@ pub fn find_undoings(fingerprints: [Str]) -> List<Return?> {
   matches = latest_matches(fingerprints)
   var undoings = List<Return?>.filled(fingerprints.size, none), left = fingerprints.size
   while left > 0 {
-    invariant every at in 0..left { undoings[at] is none }
-
     invariant every at, fingerprint in fingerprints {
       if fingerprint == fingerprints[fingerprints.size - 1] {
         undoings[at] is none and (at >= left or fingerprints[left - 1] == fingerprint)
       }
     }
 
+    // The saves from `left` on are settled.
     invariant every at in left..fingerprints.size {
       (undoings[at] is none) == survives(fingerprints, at)
     }
@@ -89,13 +88,8 @@ pub fn find_undoings(fingerprints: [Str]) -> List<Return?> {
     }
 
     survivor = left - 1
-    prove survives(fingerprints, survivor)
     left = survivor
     if matches[survivor] is some(to) {
-      prove every at in to + 1..survivor {
-        passes_over(fingerprints, survivor, at) and not survives(fingerprints, at)
-      }
-
       undoings[to + 1..survivor].fill(Return { to, at: survivor })
       left = to + 1
     }
@@ -143,19 +137,11 @@ pub fn find_removals(fingerprints: [Str]) -> List<Removal> {
       if is_standing(fingerprints, each, at) { standing.has(each) }
     }
 
-    invariant every removal in removals {
-      is_real(removal, fingerprints) and is_whole(removal, fingerprints)
-    }
-
-    invariant removals.map(removal => removal.back.at)
-      == range_list(0, at).filter(each => is_reversal(fingerprints, each))
-
     prove every each in 0..at {
       passes_over(fingerprints, at, each) == (found is some(to) and to < each)
     }
 
     prove is_reversal(fingerprints, at) == (found is some(to) and to < at - 1)
-    prove range_list(0, at + 1) == range_list(0, at) + [at]
     if found is some(to) {
       if to == at - 1 { continue }
       kept = standing.find_last_where(each => each <= to).map(last => last + 1) else 0

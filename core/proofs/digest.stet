@@ -28,11 +28,9 @@ proof fn counts_agree(
     if returns.is_reversal(fingerprints_of(history, saves), size - 1) {
       last = reversals.size - 1
       prove is_reversal_at(reversals[last], size - 1, history, saves)
-      prove reversals == reversals[..last] + [reversals[last]]
       prove reversals[last].reversed.has(other) == reverses(size - 1, other, history, saves)
       counts_agree(editor, other, reversals[..last], size - 1, history, saves)
     } else {
-      prove not reverses(size - 1, other, history, saves)
       counts_agree(editor, other, reversals, size - 1, history, saves)
     }
   }

@@ -13,6 +13,7 @@ spec fn is_closed(order: [Revision], unplaced: Set<Revision>, saves: Map<Revisio
   }
 }
 
+// `before` and `after` are the saves that were unplaced before and after the chain was taken.
 proof fn chain_is_added(
   order: [Revision],
   chain: [Revision],
@@ -43,21 +44,8 @@ proof fn chain_is_added(
   claim is_closed(order + chain, after, saves)
 
   prove every revision in chain { before.has(revision) and not after.has(revision) }
-  prove every revision in after { before.has(revision) }
-  prove every at in 0..chain.size - 1 {
-    is_better_end(chain[chain.size - 1], chain[at], saves)
-  } by {
-    if chain[at] == chain[chain.size - 1] { count_of_repeated(chain, at, chain.size - 1) }
-  }
 
-  prove every at in 0..chain.size - 1 { not ends_chain(order.size + at, order + chain, saves) } by {
-    prove (order + chain)[order.size + at] == chain[at]
-      and (order + chain)[order.size + chain.size - 1] == chain[chain.size - 1]
-  }
-
-  prove every at in 0..order.size {
-    if ends_chain(at, order + chain, saves) { ends_chain(at, order, saves) }
-  }
+  prove every at in 0..chain.size - 1 { not ends_chain(order.size + at, order + chain, saves) }
 }
 
 proof fn same_saves(order: [Revision], a: Map<Revision, Save>, b: Map<Revision, Save>) {
@@ -83,11 +71,6 @@ proof fn straight_is_repaired(history: [Revision], saves: Map<Revision, Save>) {
   }
 
   claim is_repaired(history, saves)
-
-  prove every revision, _ in saves { history.has(revision) }
-  prove every at in 0..history.size - 1 {
-    if has_child(history[at], saves) { is_parent(history[at], history[at + 1], saves) }
-  }
 }
 
 // What `is_repaired` says, in a form that still holds once the first saves are dropped.
@@ -125,7 +108,6 @@ proof fn rest_is_chained(order: [Revision], saves: Map<Revision, Save>) {
 
   claim is_chained(order[1..], saves)
 
-  prove order == [order[0]] + order[1..]
   prove every at in 0..order.size - 1 {
     ends_chain(at, order[1..], saves) == ends_chain(at + 1, order, saves)
   }
@@ -162,17 +144,14 @@ proof fn starts_agree(a: [Revision], b: [Revision], saves: Map<Revision, Save>) 
 
   a_end = first_end(0, a, saves)
   b_end = first_end(0, b, saves)
-  prove b.has(a[a_end]) and a.has(b[b_end])
-  prove a[a_end] == b[b_end]
+  prove a[a_end] == b[b_end]  // Neither is a better end than the other.
   extra = b_end - a_end
   ancestors_agree(a, b, a_end, extra, saves)
   if extra > 0 {
+    // This save would be in the first chain of `a` too, and so in `b` twice.
     parent = b[extra - 1]
     prove is_parent(parent, a[0], saves) and a.has(parent)
-    if a.find(parent) is some(at) {
-      prove at <= a_end
-      count_of_repeated(b, extra - 1, at + extra)
-    }
+    if a.find(parent) is some(at) { count_of_repeated(b, extra - 1, at + extra) }
   }
 }
 
