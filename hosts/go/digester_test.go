@@ -101,7 +101,7 @@ func TestASaveIsRememberedForJustTheMemoryAfterItsDigest(t *testing.T) {
 	}
 }
 
-func TestTheLargestNumbersReachGo(t *testing.T) {
+func TestTheBiggestNumbersReachGo(t *testing.T) {
 	const most = math.MaxInt64
 	d := open(t, time.Minute)
 	push(t, d, fmt.Sprintf("Tea %d 0 ann %d a", most-2, most), Accepted)
