@@ -7,6 +7,7 @@
 - **When have editors "kept reversing each other"?** We say that it takes two editors, and three reversals between them, with at least one each way. Editors who take turns on one side aren't added together.
 - **Should a page that never goes quiet get a digest anyway?** The spec gives no longest episode, so it waits until it's quiet or the caller flushes.
 - **Can the feed hide an editor or a fingerprint?** We assume not, and refuse a line where one is empty, so its revision is in no digest and shows as a gap. A placeholder would be taken for one editor, or for the same content.
+- **What should become of saves whose links form a loop?** Only a faulty feed has one. If no other save follows on from the loop, it comes last, and so passes for what the page says. A save that names itself as its parent can then be said to undo a higher revision. Putting loops first would avoid that.
 
 ## Rules that must always hold
 1. Every revision appears in exactly one digest, even if a recent part of the feed is replayed.
@@ -25,6 +26,7 @@
 - Only a new save makes old ones expire, so an outage alone doesn't use up the memory.
 - Where parent links can't decide the order, across a gap or between two saves with one parent, the chain that ends in the lower revision comes first. Chains that lead back to themselves, and have no end, come last.
 - Saves of any size are merged. A run is split where only part of it was undone, and never spans two digests.
+- What the page says is the content of its last remembered save, in the repaired order.
 - A return counts across a gap, and to a save in an earlier digest. A return to content that was never seen can't be recognized.
 - An edit that's removed and then put back has survived, and its removal is undone. Both returns are listed as reversals.
 - A save with the same fingerprint as the one before it reverses nobody, and its editor isn't reversed by a later return.

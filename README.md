@@ -87,18 +87,25 @@ for _, digest := range digests {
 A made-up week at two saves a second (1.2 million, with replays and a day's memory) took 20 seconds and 155 MB. Each digest goes over all that's remembered of its page, so a very short `quiet` with a long `memory` is slow on a busy page.
 
 ## What's proved
-These hold for the digests that the Stet library returns, for any lines and times.
-- **Each revision is in exactly one digest while it's remembered.** A line that can be read is accepted just when its revision isn't known on that page. That revision is then in one run of the page's next digest, and of no later one. It isn't forgotten until more than `memory` after that digest. Flushing only ends when no save is waiting.
-- **An edit is only called undone when a fingerprint from before it came back after it,** and never when its fingerprint is that of the page's newest save. "Before", "after" and "newest" go by the repaired order. That order is proved to have each save once, and its following the parent links is only tested.
-- **Saves aren't merged across a missing revision.** A run's saves are all by the editor that it names, and each is the parent of the next.
-- **A poll only digests a page that's quiet,** and only ends when no quiet page is left.
-- **A dispute names two different editors,** each of whom brought back a fingerprint from before a save by the other.
-- No index or sum in the library's own code can fail, apart from a count that reaches 2^56.
+These hold for the Stet library's exported calls, for any lines and times. A digest is judged by the saves of its page that are remembered when it's made, and core/faithful.stet says what it has to report.
+- **A line is read just when it has the form above.** Its title, name and fingerprint are kept byte for byte, and a line that's refused changes nothing.
+- **Each revision is in exactly one digest while it's remembered.** A line that can be read is accepted just when its revision isn't known on that page. Otherwise it's replayed if all of its fields match the first line's, and conflicting if any differs. An accepted revision is in one run of the page's next digest, and of no later one. Flushing only ends when no save is waiting.
+- **A save is remembered for `memory` after its digest,** and the first new save after that makes it be forgotten.
+- **The repaired order follows the parent links.** A save comes after its parent, unless they're in a loop. Forks, gaps and loops are ordered as NOTES.md says, and the order in which the saves arrived makes no difference. A history with no forks, whose numbers rise, is put in its true order whatever is missing. "Before", "after" and "newest" below go by this order.
+- **An edit is called undone just when a later save that survives went back to before it.** That save has the fingerprint of the one that it went back to, and the digest names both. An edit is never called undone when its fingerprint is that of the page's newest save.
+- **Saves are merged wherever they can be, and never across a missing revision.** A run's saves are all by the editor that it names, and each is the parent of the next. Runs are oldest first, with the right sizes and gaps.
+- **A digest lists just the reversals that its saves made,** oldest first. Each names its editor, the latest earlier save with the same fingerprint, and each editor whose change it removed.
+- **A dispute is reported just when two editors have three or more reversals between them,** with at least one each way, and one in this digest. It's listed once, with the right count.
+- **A poll only digests a page that's quiet,** and only ends when no quiet page is left. Pages come out longest quiet first, and by title in a tie.
+- Each push and each call for a digest ends. No index or sum in the library's own code can fail, apart from a count that reaches 2^56.
+
+The proofs stop at the library's edge. They say nothing of a call that runs out of memory, or of how long a call takes. They don't know about a save that never arrived or has been forgotten, so a replay that's older than `memory` may be digested again.
 
 ## What's only tested
-- Reading a line's fields, and that the order of arrival makes no difference.
-- That all the saves that can be merged are, and that every undoing, reversal and dispute is reported, with the right sizes, gaps and counts. Whole digests are compared with a plain model's, on feeds that are shuffled, replayed and have gaps.
-- That old saves do get forgotten, and that each call ends.
-- All of the Go code, including several goroutines at once, and a feed of half a million saves.
+- The order of a digest's disputes and of a reversal's editors, and so that the whole digest is the same however its lines arrived. Whole digests are compared with a plain model's, on feeds that are shuffled and replayed, and have gaps, conflicts, forks, loops and numbers that run against the links.
+- Which reason is given for a bad line.
+- All of the Go code. That includes passing on times, `quiet` and `memory` to the microsecond, several goroutines at once, freeing each digest, the command's flags, and a feed of half a million saves.
+- That if memory runs out inside the library, that Digester is lost, and its calls return errors.
 
-If memory runs out inside the library, that Digester is lost, and its calls return errors.
+## What's checked at run time
+The Go package refuses a negative `quiet` or `memory`, a time that's more than 18,000 years from 1970, and a call after `Close`.

@@ -44,6 +44,11 @@ test "a return counts across a gap, and to an earlier episode" {
   expect runs_of(digest) == ["vic [2] undone by 4 to 1", "gap, bo [4]"]
 }
 
+test "a save that's its own parent, and nobody else's, passes for the newest" {
+  digest = digest_of(["4 4 ann 10 a", "7 6 bo 10 a", "8 7 cy 20 b"])
+  expect runs_of(digest) == ["bo [7]", "cy [8] undone by 4 to 7", "ann [4]"]
+}
+
 test "the largest sizes don't overflow" {
   most = Int.max_value()
   digest = digest_of(["1 0 ann {most} a", "2 1 bo 0 b", "3 2 bo {most} c", "4 3 bo 0 d"])
