@@ -44,9 +44,21 @@ test "a return counts across a gap, and to an earlier episode" {
   expect runs_of(digest) == ["vic [2] undone by 4 to 1", "gap, bo [4]"]
 }
 
-test "a save that's its own parent, and nobody else's, passes for the newest" {
+test "a save that's its own parent doesn't undo a later one" {
   digest = digest_of(["4 4 ann 10 a", "7 6 bo 10 a", "8 7 cy 20 b"])
-  expect runs_of(digest) == ["bo [7]", "cy [8] undone by 4 to 7", "ann [4]"]
+  expect runs_of(digest) == ["ann [4]", "gap, bo [7]", "cy [8]"]
+  expect digest.reversals == []
+}
+
+test "a fork beside a gap doesn't undo the page's creation" {
+  digest = digest_of(["1 0 ann 1 a", "2 1 bo 2 b", "4 3 cy 2 b", "5 4 dee 3 c", "6 2 eli 4 d"])
+  expect runs_of(digest) == ["ann [1]", "bo [2]", "gap, cy [4]", "dee [5]", "eli [6]"]
+  expect digest.reversals == []
+}
+
+test "a return doesn't reverse a later save on another branch" {
+  digest = digest_of(["1 0 ann 1 a", "2 1 bo 2 b", "3 2 cy 1 a", "4 2 dee 3 c", "5 3 eli 4 d"])
+  expect digest.reversals == [Reversal { revision: 3, editor: "cy", back_to: 1, reversed: ["bo"] }]
 }
 
 test "the largest sizes don't overflow" {
