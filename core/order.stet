@@ -50,11 +50,27 @@ spec fn is_parent(parent: Revision, child: Revision, saves: Map<Revision, Save>)
   saves.get(child) is some(save) and save.parent == parent
 }
 
+spec fn has_rising_links(saves: Map<Revision, Save>) -> Bool {
+  every child, save in saves {
+    if save.parent is some(parent) and saves.has(parent) { parent <= child }
+  }
+}
+
+spec fn is_ascending(order: [Revision]) -> Bool {
+  every at in 0..order.size {
+    every later in at + 1..order.size { order[at] < order[later] }
+  }
+}
+
 // Returns the revisions, oldest first. Links decide wherever they can. Where they can't, across a
 // missing revision or between two saves with one parent, the chain that ends in the lower revision
 // comes first.
 pub fn repair(saves: Map<Revision, Save>) -> List<Revision> {
   claim is_repaired(result, saves)
+
+  // A wiki numbers its revisions as they're saved. Unless a link says otherwise, no save is taken
+  // for newer than a higher one, whatever is missing or forked.
+  claim if has_rising_links(saves) { is_ascending(result) }
 
   var unplaced = Set.of(saves.keys()), order = List<Revision>()
   ends = chain_ends_first(saves)

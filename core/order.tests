@@ -44,3 +44,19 @@ test "each save comes right after its parent" (numbers: List<Revision>, seed: u6
     if order.find_where(each => each == parent) is some(at) { expect order[at + 1] == revision }
   }
 }
+
+test "forks, gaps and loops leave a history in the order that it was saved" (seed: u64) {
+  // The history is made of stretches of linked saves. The first of each names any earlier
+  // revision, or makes a loop by naming one in its own stretch.
+  var rng = random.new(seed), links = List<(Revision, Int)>(), last = 0
+  for _ in 0..8 {
+    first = last + 1 + rng.below(2)
+    last = first + rng.below(4)
+    links.push((first, rng.below(last + 1)))
+    for revision in first + 1..=last { links.push((revision, revision - 1)) }
+  }
+
+  history = links.map(link => link.0)
+  rng.shuffle(edit links)
+  expect repaired(links) == history
+}
