@@ -7,7 +7,8 @@
 - **When have editors "kept reversing each other"?** We say that it takes two editors, and three reversals between them, with at least one each way. Editors who take turns on one side aren't added together.
 - **Should a page that never goes quiet get a digest anyway?** The spec gives no longest episode, so it waits until it's quiet or the caller flushes.
 - **Can the feed hide an editor or a fingerprint?** We assume not, and refuse a line where one is empty, so its revision is in no digest and shows as a gap. A placeholder would be taken for one editor, or for the same content.
-- **What should become of saves whose links form a loop?** Only a faulty feed has one. If no other save follows on from the loop, it comes last, and so passes for what the page says. A save that names itself as its parent can then be said to undo a higher revision. Putting loops first would avoid that.
+- **Where links can't decide, can the numbers be trusted?** We assume that revisions are numbered as they're saved. If 4 follows 1, and 3 follows a missing 2, we read that as a fork, in the order 1, 3, 4. On a feed with random ids, that could put a stranger between a save and its parent.
+- **Does a save on an abandoned branch count?** A fork's branches are read as one history. So a save that lost a race is said to have survived, and if it was a return, what it passed over is called undone, though the other branch kept it.
 
 ## Rules that must always hold
 1. Every revision appears in exactly one digest, even if a recent part of the feed is replayed.
@@ -24,7 +25,7 @@
 - Times are taken as the caller gives them. A page's quiet time counts from the time given with its latest new save, even if the clock was set back before it. A new save with a time far in the future makes every digested save expire.
 - An episode ends when it's digested. A save that arrives after the quiet time, but before the poll, still joins it.
 - Only a new save makes old ones expire, so an outage alone doesn't use up the memory.
-- Where parent links can't decide the order, across a gap or between two saves with one parent, the chain that ends in the lower revision comes first. Chains that lead back to themselves, and have no end, come last.
+- Saves are in the order of their numbers, except that a save's ancestors are moved ahead of it. A loop of links starts at its lowest revision, unless a still lower one descends from the loop.
 - Saves of any size are merged. A run is split where only part of it was undone, and never spans two digests.
 - What the page says is the content of its last remembered save, in the repaired order.
 - A return counts across a gap, and to a save in an earlier digest. A return to content that was never seen can't be recognized.

@@ -5,7 +5,7 @@ part proofs/order
 import ./feed { Revision, Save }
 
 // Says that `order` has each of the saves once, in chains. In a chain, each save is the parent of
-// the next, and no save's parent is left for a later chain.
+// the next. A chain runs up to the lowest save that's left, or is a loop that starts with it.
 pub spec fn is_repaired(order: [Revision], saves: Map<Revision, Save>) -> Bool {
   is_order_of(order, saves) and has_linked_chains(order, saves) and has_whole_chains(order, saves)
 }
@@ -17,33 +17,35 @@ spec fn is_order_of(order: [Revision], saves: Map<Revision, Save>) -> Bool {
 
 spec fn has_linked_chains(order: [Revision], saves: Map<Revision, Save>) -> Bool {
   every at in 0..order.size - 1 {
-    is_parent(order[at], order[at + 1], saves) or ends_chain(at, order, saves)
+    is_parent(order[at], order[at + 1], saves)
+      or is_lowest_left(at, order)
+      or closes_loop(at, order, saves)
   }
 }
 
+// A save only comes before its parent in a loop. If the loop has the lowest save that's left, it
+// starts with that one.
 spec fn has_whole_chains(order: [Revision], saves: Map<Revision, Save>) -> Bool {
   every at in 0..order.size {
     every later in at..order.size {
       if is_parent(order[later], order[at], saves) {
-        every between in at..later { not ends_chain(between, order, saves) }
+        every between in at..later {
+          is_parent(order[between], order[between + 1], saves)
+            and (is_lowest_left(at, order) or not is_lowest_left(between + 1, order))
+        }
       }
     }
   }
 }
 
-// A chain runs up to the best end among the saves that are left.
-spec fn ends_chain(at: Int, order: [Revision], saves: Map<Revision, Save>) -> Bool {
-  0 <= at < order.size
-    and every later in at + 1..order.size { is_better_end(order[at], order[later], saves) }
+spec fn is_lowest_left(at: Int, order: [Revision]) -> Bool {
+  0 <= at < order.size and every later in at + 1..order.size { order[at] < order[later] }
 }
 
-// A save with no child is a better end than one with a child, and otherwise the lower one is.
-spec fn is_better_end(a: Revision, b: Revision, saves: Map<Revision, Save>) -> Bool {
-  if has_child(a, saves) == has_child(b, saves) { a < b } else { has_child(b, saves) }
-}
-
-spec fn has_child(revision: Revision, saves: Map<Revision, Save>) -> Bool {
-  any _, save in saves { save.parent == revision }
+spec fn closes_loop(at: Int, order: [Revision], saves: Map<Revision, Save>) -> Bool {
+  0 <= at < order.size and any start in 0..at {
+    is_lowest_left(start, order) and is_parent(order[at], order[start], saves)
+  }
 }
 
 spec fn is_parent(parent: Revision, child: Revision, saves: Map<Revision, Save>) -> Bool {
@@ -62,9 +64,8 @@ spec fn is_ascending(order: [Revision]) -> Bool {
   }
 }
 
-// Returns the revisions, oldest first. Links decide wherever they can. Where they can't, across a
-// missing revision or between two saves with one parent, the chain that ends in the lower revision
-// comes first.
+// Returns the revisions, oldest first. They're in the order of their numbers, except that a save's
+// ancestors are moved ahead of it.
 pub fn repair(saves: Map<Revision, Save>) -> List<Revision> {
   claim is_repaired(result, saves)
 
@@ -73,21 +74,29 @@ pub fn repair(saves: Map<Revision, Save>) -> List<Revision> {
   claim if has_rising_links(saves) { is_ascending(result) }
 
   var unplaced = Set.of(saves.keys()), order = List<Revision>()
-  ends = chain_ends_first(saves)
-  for position, end in ends {
+  by_number = saves.keys().sorted()
+  prove is_order_of(by_number, saves)
+  for position, end in by_number {
     invariant every revision: Revision {
       order.count_of(revision) + Int(unplaced.has(revision)) == Int(saves.has(revision))
     }
 
-    invariant every at in 0..position { not unplaced.has(ends[at]) }
+    invariant every at in 0..position { not unplaced.has(by_number[at]) }
     invariant has_linked_chains(order, saves) and has_whole_chains(order, saves)
     invariant is_closed(order, unplaced, saves)
 
     spec was_unplaced = unplaced
-    prove every revision in unplaced { revision == end or is_better_end(end, revision, saves) }
-    chain = take_chain(edit unplaced, end, saves)
-    proof chain_is_added(order, chain, was_unplaced, unplaced, saves)
+    prove every revision in unplaced { end <= revision }
+    var chain = take_chain(edit unplaced, end, saves)
+    prove every revision in chain { was_unplaced.has(revision) }
+    start_loop_at_lowest(edit chain, saves)
+    proof chain_is_added(order, chain, end, was_unplaced, unplaced, saves)
     order.append(chain)
+  }
+
+  prove if has_rising_links(saves) { is_ascending(order) } by {
+    sorted_is_repaired(by_number, saves)
+    chains_agree(order, by_number, saves)
   }
 
   order
@@ -121,44 +130,6 @@ pub proof fn parents_come_first(
   claim every between in at..later { is_parent(order[between], order[between + 1], saves) }
 }
 
-// A wiki numbers its revisions as they're saved. However many of them are missing, such a history
-// comes out in its true order.
-pub proof fn a_straight_history_is_restored(
-  history: [Revision],
-  order: [Revision],
-  saves: Map<Revision, Save>,
-) {
-  require is_repaired(order, saves), is_order_of(history, saves)
-  require every at in 0..history.size {
-    every later in at + 1..history.size { history[at] < history[later] }
-  }
-
-  require every at, parent in history {
-    every child_at, child in history {
-      if is_parent(parent, child, saves) { child_at == at + 1 }
-    }
-  }
-
-  claim order == history
-
-  straight_is_repaired(history, saves)
-  chains_agree(order, history, saves)
-}
-
-// The other revisions follow the ends, since links that form a loop have no end to start from.
-fn chain_ends_first(saves: Map<Revision, Save>) -> List<Revision> {
-  claim every revision, _ in saves { result.has(revision) }
-  claim every at in 0..result.size {
-    every later in at..result.size {
-      result[at] == result[later] or is_better_end(result[at], result[later], saves)
-    }
-  }
-
-  parents = Set.of(saves.filter_map((_, save) => save.parent))
-  prove every revision: Revision { parents.has(revision) == has_child(revision, saves) }
-  saves.keys().sorted_by(revision => (parents.has(revision), revision))
-}
-
 // Removes `end` and its ancestors, as far back as they're unplaced, and returns them oldest first.
 fn take_chain(
   edit unplaced: Set<Revision>,
@@ -174,8 +145,8 @@ fn take_chain(
 
   claim result.last() == if (old unplaced).has(end) { end } else { none }
   claim every at in 0..result.size - 1 { is_parent(result[at], result[at + 1], saves) }
-  claim if result.size > 0 {
-    every revision in unplaced { not is_parent(revision, result[0], saves) }
+  claim every child in result {
+    every revision in unplaced { not is_parent(revision, child, saves) }
   }
 
   var chain = List<Revision>(), next: Revision? = end
@@ -197,4 +168,24 @@ fn take_chain(
 
   chain.reverse()
   chain
+}
+
+// One of a loop's links has to be false. The lowest save's is the one that's ignored, since it
+// names a higher revision as its parent.
+fn start_loop_at_lowest(edit chain: List<Revision>, saves: Map<Revision, Save>) {
+  proved require every revision in chain { saves.has(revision) }
+  proved require leads_to_lowest(chain, saves)
+
+  claim every revision: Revision { chain.count_of(revision) == (old chain).count_of(revision) }
+  claim is_chained(chain, saves) and needs_only_its_lowest(chain, saves)
+
+  lowest = chain.last() else return
+  if saves[chain[0]].parent == lowest {
+    spec ring = chain
+    _ = chain.pop()
+    chain.insert(0, lowest)
+    proof loop_is_chained(ring, chain, saves)
+  } else {
+    proof path_is_chained(chain, saves)
+  }
 }

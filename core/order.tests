@@ -20,15 +20,15 @@ test "across a missing revision, the numbers decide" {
 
 test "a save that lost a race doesn't pass for the newest" {
   expect repaired([(1, 0), (2, 1), (3, 1), (4, 3)]) == [1, 2, 3, 4]
-  expect repaired([(1, 0), (2, 1), (3, 1), (4, 2)]) == [1, 3, 2, 4]
+  expect repaired([(1, 0), (2, 1), (3, 1), (4, 2)]) == [1, 2, 3, 4]
 }
 
 test "links that form a loop lose nothing" {
   expect repaired([(4, 4)]) == [4]
-  expect repaired([(1, 3), (2, 1), (3, 2)]) == [2, 3, 1]
+  expect repaired([(1, 3), (2, 1), (3, 2)]) == [1, 2, 3]
 }
 
-test "each save comes right after its parent" (numbers: List<Revision>, seed: u64) {
+test "only a gap can part a save from its parent" (numbers: List<Revision>, seed: u64) {
   // One history with any numbering, which loses some lines and shuffles the rest.
   history = Set.of(numbers).keys()
   var rng = random.new(seed), links = List<(Revision, Int)>()
@@ -41,7 +41,14 @@ test "each save comes right after its parent" (numbers: List<Revision>, seed: u6
   order = repaired(links)
   expect order == unshuffled
   for (revision, parent) in links {
-    if order.find_where(each => each == parent) is some(at) { expect order[at + 1] == revision }
+    at = order.find_where(each => each == parent) else continue
+    after = order[at + 1..]
+    expect after.has(revision)
+
+    // With lines missing, a lower save from across a gap looks like another branch of a fork.
+    between = after[..after.find(revision) else 0]
+    expect between.is_empty()
+      or (links.size < history.size and between.any(each => each < revision))
   }
 }
 

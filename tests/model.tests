@@ -33,14 +33,15 @@ fn ancestry(save: Edit, saves: [Edit]) -> List<Int> {
   revisions
 }
 
-// Each save goes with the lowest end that leads back to it, and further back is earlier. A save
-// that no end leads back to is in a loop, and goes with the lowest save there.
+// Each save goes with the lowest one that leads back to it, and further back is earlier. But if
+// that one leads back to itself, it comes first.
 fn in_order(saves: [Edit]) -> List<Edit> {
-  var places = List<(Int, (Bool, Int, Int))>()
+  var places = List<(Int, (Int, Int))>()
   for end in saves {
-    has_child = saves.any(each => each.parent == end.revision)
-    for steps, revision in ancestry(end, saves) {
-      places.push((revision, (has_child, end.revision, -steps)))
+    revisions = ancestry(end, saves)
+    for steps, revision in revisions { places.push((revision, (end.revision, -steps))) }
+    if saves.any(each => each.revision == revisions.last() and each.parent == end.revision) {
+      places.push((end.revision, (end.revision, -revisions.size)))
     }
   }
 
