@@ -104,6 +104,20 @@ test "a save that's waiting is never forgotten" {
   expect digester.poll(at: 510) == ["Tea: vic [2]; bo [3]"]  // Nothing is left to return to.
 }
 
+test "a return that arrives within the memory is seen, though its digest comes later" {
+  var digester = Digester.new(quiet: 10m, memory: 1h)
+  digester.save("Tea", "1 0 ann 10 a", at: 0)
+  expect digester.poll(at: 10) == ["Tea: ann [1]"]
+  digester.save("Tea", "2 1 vic 0 b", at: 64)
+  digester.save("Tea", "3 2 bo 10 a", at: 65)
+  digester.save("Milk", "4 0 cy 5 a", at: 71)
+  expect digester.poll(at: 75) == ["Tea: vic [2] undone by 3 to 1; bo [3]"]
+
+  // It's only kept until then.
+  digester.save("Tea", "5 3 cy 20 c", at: 76)
+  expect digester.pages["Tea"].saves.keys() == [2, 3, 5]
+}
+
 test "the replay after an outage is recognized, however long the outage was" {
   var digester = Digester.new(quiet: 10m, memory: 1h)
   digester.save("Tea", "1 0 ann 10 a", at: 0)
