@@ -116,6 +116,14 @@ export fn Digester.push(edit self, bytes: [u8], now: Moment) -> Arrival fails Ba
     fails and identical(self, old self)
   }
 
+  // A page loses nothing that its waiting saves may have gone back to.
+  claim every title: Text {
+    every revision: Revision {
+      was = (old self).status(title, revision)
+      was is :unknown or (old self).active_at(title) is none or @status(title, revision) == was
+    }
+  }
+
   claim if succeeds and result is :accepted { @is_within_memory(now) }
   claim terminates
 
