@@ -79,7 +79,7 @@ for _, digest := range digests {
 ```
 
 - `quiet` is how long a page goes without a new save before `Poll` digests it.
-- `memory` is how long a save is remembered after its digest. Make it longer than your longest replay, since a save that has been forgotten is digested again. A return is only seen if the save that it goes back to is remembered.
+- `memory` is how long a save is remembered after its digest. Make it longer than your longest replay, since a save that has been forgotten is digested again. A return is only seen if the save that it goes back to is still remembered when the page's episode begins.
 - `Push` says whether a line was `Accepted`, `Replayed` or `Conflicting`. A line that it can't read gives `ErrBadLine`, and changes nothing.
 - `Flush` digests every page at once. Call it before `Close`.
 - Goroutines may share a Digester. hosts/go/digest.go describes a digest's fields.
@@ -90,7 +90,7 @@ A made-up week at two saves a second (1.2 million, with replays and a day's memo
 These hold for the Stet library's exported calls, for any lines and times. A digest is judged by the saves of its page that are remembered when it's made, and core/faithful.stet says what it has to report.
 - **A line is read just when it has the form above.** Its title, name and fingerprint are kept byte for byte, and a line that's refused changes nothing.
 - **Each revision is in exactly one digest while it's remembered.** A line that can be read is accepted just when its revision isn't known on that page. Otherwise it's replayed if all of its fields match the first line's, and conflicting if any differs. An accepted revision is in one run of the page's next digest, and of no later one. Flushing only ends when no save is waiting.
-- **A save is remembered for `memory` after its digest,** and the first new save after that makes it be forgotten.
+- **A save is remembered for `memory` after its digest,** and the first new save after that makes it be forgotten. But a page forgets nothing while it has saves waiting.
 - **The repaired order follows the parent links.** A save comes after its parent, unless they're in a loop. Forks, gaps and loops are ordered as NOTES.md says, and the order in which the saves arrived makes no difference. Unless a save's parent has a higher number, the saves are in the order of their numbers, whatever is missing or forked. "Before", "after" and "newest" below go by this order.
 - **An edit is called undone just when a later save that survives went back to before it.** That save has the fingerprint of the one that it went back to, and the digest names both. An edit is never called undone when its fingerprint is that of the page's newest save.
 - **Saves are merged wherever they can be, and never across a missing revision.** A run's saves are all by the editor that it names, and each is the parent of the next. Runs are oldest first, with the right sizes and gaps.

@@ -16,7 +16,8 @@ pub type Digester {
   memory: Period,
   pages: Map<Text, Page>,
   active: SortedMap<(Moment, Text), ()>,  // The pages with saves waiting, longest quiet first.
-  digested: Heap<(Moment, Text)>,  // The time and the page of each digest that's still remembered.
+  digested: Heap<(Moment, Text)>,  // The time and the page of each digest that has yet to expire.
+  overdue: Map<Text, List<Moment>>,  // The digests that expired while their page had saves waiting.
 }
   claim every method { @quiet == old @quiet and @memory == old @memory }
   claim @active.is_valid()
@@ -27,9 +28,12 @@ pub type Digester {
   claim is_heap(@digested.items(), is_earlier)
   claim every title: Text {
     every revision: Revision {
-      if @status(title, revision) is :digested(_, at) { @digested.items().has((at, title)) }
+      if @status(title, revision) is :digested(_, at) {
+        @digested.items().has((at, title)) or @is_overdue(title, at)
+      }
     }
   }
+  claim every title, _ in @overdue { @active_at(title) is not none }
   claim every _, page in @pages { not page.saves.is_empty() }
 
 spec fn Digester.status(self, title: Text, revision: Revision) -> Status {
@@ -49,10 +53,12 @@ spec fn Digester.is_next(self, title: Text) -> Bool {
   }
 }
 
-spec fn Digester.is_within_memory(self, now: Moment) -> Bool {
-  every title: Text {
-    every revision: Revision { not is_expired(@status(title, revision), now, @memory) }
-  }
+spec fn Digester.is_overdue(self, title: Text, at: Moment) -> Bool {
+  @overdue.get(title) is some(times) and times.has(at)
+}
+
+spec fn Digester.is_within_memory(self, title: Text, now: Moment) -> Bool {
+  every revision: Revision { not is_expired(@status(title, revision), now, @memory) }
 }
 
 // Says that the caller was told what became of the line, and that if it was accepted, its revision
@@ -105,7 +111,14 @@ spec fn is_digested(digest: Digest, before: Digester, after: Digester, now: Mome
 export fn Digester.new(quiet: Period, memory: Period) -> Digester {
   claim result.quiet == quiet and result.memory == memory and result.pages.is_empty()
 
-  Digester { quiet, memory, pages: Map(), active: SortedMap.new(), digested: Heap() }
+  Digester {
+    quiet,
+    memory,
+    pages: Map(),
+    active: SortedMap.new(),
+    digested: Heap(),
+    overdue: Map(),
+  }
 }
 
 // Takes one line of the feed. A line that's refused or replayed changes nothing.
@@ -124,15 +137,21 @@ export fn Digester.push(edit self, bytes: [u8], now: Moment) -> Arrival fails Ba
     }
   }
 
-  claim if succeeds and result is :accepted { @is_within_memory(now) }
+  claim if succeeds and result is :accepted {
+    every title: Text {
+      (old self).active_at(title) is not none or @is_within_memory(title, now)
+    }
+  }
+
   claim terminates
 
-  arrival = @add(feed.parse(bytes), now)
+  line = feed.parse(bytes)
 
-  // Only a new save makes old ones expire. So the replay that follows a long outage finds all that
-  // was remembered when the feed stopped.
-  if arrival is :accepted { @forget(now) }
-  arrival
+  // Only a new save makes old ones expire, so an outage alone forgets nothing. They expire before
+  // it's added, or the only page in a feed would never forget any.
+  is_known = @pages.get(line.page) is some(page) and page.saves.has(line.revision)
+  if not is_known { @forget(now) }
+  @add(line, now)
 }
 
 fn Digester.add(edit self, take line: Line, now: Moment) -> Arrival {
@@ -163,35 +182,42 @@ fn Digester.add(edit self, take line: Line, now: Moment) -> Arrival {
 }
 
 fn Digester.forget(edit self, now: Moment) {
-  claim has_only_expired(old self, self, now) and @is_within_memory(now)
+  claim has_only_expired(old self, self, now)
+  claim every title: Text {
+    @active_at(title) is not none or @is_within_memory(title, now)
+  }
 
   while @digested.peek() is some((at, title)) and now - at > @memory {
     decreases @digested.size
 
-    @forget_on_page(title, now)
+    @expire_digest(title, at, now)
     @digested.pop(is_earlier)
   }
 }
 
-fn Digester.forget_on_page(edit self, title: Text, now: Moment) {
+fn Digester.expire_digest(edit self, title: Text, at: Moment, now: Moment) {
   claim has_only_expired(old self, self, now) and identical(@digested, old @digested)
-  claim every revision: Revision { not is_expired(@status(title, revision), now, @memory) }
+  claim @is_overdue(title, at) or @is_within_memory(title, now)
 
   // The page is gone if this digest expired along with an earlier one.
   edit page = @pages.get(title) else return
+  if page.active_at is not none {
+    @overdue.get_or_insert(title, []).push(at)
+    return
+  }
+
   page.forget(now, @memory)
   if page.saves.is_empty() { @pages.swap_remove(title) }
 }
 
+// Says that nothing has changed, except that saves expired on pages where none is waiting.
 spec fn has_only_expired(before: Digester, after: Digester, now: Moment) -> Bool {
   every title: Text {
     after.active_at(title) == before.active_at(title) and every revision: Revision {
-      is_kept_or_expired(
-        before.status(title, revision),
-        after.status(title, revision),
-        now,
-        before.memory,
-      )
+      was = before.status(title, revision)
+      status = after.status(title, revision)
+      is_kept_or_expired(was, status, now, before.memory)
+        and (status == was or before.active_at(title) is none)
     }
   }
 }
@@ -241,7 +267,19 @@ export fn Digester.next_waiting(edit self, now: Moment) -> Digest? {
 
   (_, title) = (try @active.pop_first()).key
   @digested.push((now, title), is_earlier)
+  if @overdue.swap_remove(title) is some(times) { put_back(edit @digested, title, times) }
   @pages[title].end_episode(title, now)
+}
+
+// Lets a page's overdue digests expire at the next new save.
+fn put_back(edit digested: Heap<(Moment, Text)>, title: Text, times: [Moment]) {
+  proved require is_heap(digested.items(), is_earlier)
+
+  claim is_heap(digested.items(), is_earlier)
+  claim every entry in (old digested).items() { digested.items().has(entry) }
+  claim every at in times { digested.items().has((at, title)) }
+
+  for at in times { digested.push((at, title), is_earlier) }
 }
 
 // Says why a line was refused.

@@ -101,7 +101,7 @@ test "a save that's waiting is never forgotten" {
   expect digester.poll(at: 10) == ["Tea: ann [1]"]
   digester.save("Tea", "2 1 vic 0 b", at: 11)
   digester.save("Tea", "3 2 bo 10 a", at: 500)
-  expect digester.poll(at: 510) == ["Tea: vic [2]; bo [3]"]  // Nothing is left to return to.
+  expect digester.poll(at: 510) == ["Tea: vic [2] undone by 3 to 1; bo [3]"]
 }
 
 test "a return that arrives within the memory is seen, though its digest comes later" {

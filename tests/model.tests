@@ -162,7 +162,8 @@ fn Model.push(edit self, save: Edit, now: Moment) -> Arrival {
     if each.save.page == save.page and each.save.revision == save.revision { return :conflicting }
   }
 
-  @seen.retain(each => now - (each.digested else now) <= memory)
+  active = pages.filter(page => @active_at(page) is not none)
+  @seen.retain(each => active.has(each.save.page) or now - (each.digested else now) <= memory)
   @seen.push(Seen { save, arrived: now, digested: none })
   :accepted
 }
