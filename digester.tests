@@ -71,12 +71,14 @@ test "one time far in the future holds up only its own page, which a flush diges
   expect digester.next_waiting(minute(10)) is none
 }
 
-test "a page's quiet time counts from its latest save, even if the clock was set back" {
+test "a late line with an old time doesn't make its page quiet early" {
   var digester = Digester.new(quiet: 10m, memory: 1h)
-  digester.save("Tea", "1 0 ann 10 a", at: 60)
-  digester.save("Tea", "2 1 ann 20 b", at: 1)
-  expect digester.poll(at: 10) == []
-  expect digester.poll(at: 11) == ["Tea: ann [1, 2]"]
+  digester.save("Tea", "2 1 vic 0 b", at: 60)
+  digester.save("Tea", "1 0 ann 10 a", at: 1)
+  expect digester.poll(at: 60) == []
+  digester.save("Tea", "3 2 bo 10 a", at: 61)
+  expect digester.poll(at: 70) == []
+  expect digester.poll(at: 71) == ["Tea: ann [1]; vic [2] undone by 3 to 1; bo [3]"]
 }
 
 test "a bad line changes nothing" {
