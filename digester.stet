@@ -129,6 +129,11 @@ export fn Digester.push(edit self, bytes: [u8], now: Moment) -> Arrival fails Ba
     fails and identical(self, old self)
   }
 
+  // No line makes a page go quiet sooner.
+  claim every title: Text {
+    if (old self).active_at(title) is some(was) { @active_at(title) is some(at) and at >= was }
+  }
+
   // A page loses nothing that its waiting saves may have gone back to.
   claim every title: Text {
     every revision: Revision {
