@@ -9,6 +9,7 @@
 - **Can the feed hide an editor or a fingerprint?** We assume not, and refuse a line where one is empty, so its revision is in no digest and shows as a gap. A placeholder would be taken for one editor, or for the same content.
 - **Where links can't decide, can the numbers be trusted?** We assume that revisions are numbered as they're saved. If 4 follows 1, and 3 follows a missing 2, we read that as a fork, in the order 1, 3, 4. On a feed with random ids, that could put a stranger between a save and its parent.
 - **Does a save on an abandoned branch count?** A fork's branches are read as one history. So a save that lost a race is said to have survived, and if it was a return, what it passed over is called undone, though the other branch kept it.
+- **Should a time that's far in the future be refused?** We can't tell it from a long outage, so we believe it. A new save with such a time holds its page until a flush, and makes the digested saves of every quiet page expire, so their replay is digested again.
 
 ## Rules that must always hold
 1. Every revision appears in exactly one digest, even if a recent part of the feed is replayed.
@@ -22,7 +23,7 @@
 ## Other rules
 - A revision is known by its page and its number. Titles, names and fingerprints are compared byte for byte, and a page that's renamed is a new page.
 - Where two lines for one revision differ, the first stands. Neither a replay nor a bad line keeps a page active.
-- Times are taken as the caller gives them. A page's quiet time counts from the time given with its latest new save, even if the clock was set back before it. A new save with a time far in the future makes every digested save expire.
+- Times are taken as the caller gives them. A page's quiet time counts from the latest time given with any of its waiting saves.
 - An episode ends when it's digested. A save that arrives after the quiet time, but before the poll, still joins it.
 - Only a new save makes old ones expire, so an outage alone doesn't use up the memory.
 - Saves are in the order of their numbers, except that a save's ancestors are moved ahead of it. A loop of links starts at its lowest revision, unless a still lower one descends from the loop.

@@ -96,7 +96,7 @@ These hold for the Stet library's exported calls, for any lines and times. A dig
 - **Saves are merged wherever they can be, and never across a missing revision.** A run's saves are all by the editor that it names, and each is the parent of the next. Runs are oldest first, with the right sizes and gaps.
 - **A digest lists just the reversals that its saves made,** oldest first. Each names its editor, the latest earlier save with the same fingerprint, and each editor whose change it removed.
 - **A dispute is reported just when two editors have three or more reversals between them,** with at least one each way, and one in this digest. It's listed once, with the right count.
-- **A poll only digests a page that's quiet,** and only ends when no quiet page is left. Pages come out longest quiet first, and by title in a tie.
+- **A poll only digests a page when all of its waiting saves are `quiet` old,** and only ends when no quiet page is left. Pages come out longest quiet first, and by title in a tie.
 - Each push and each call for a digest ends. No index or sum in the library's own code can fail, apart from a count that reaches 2^56.
 
 The proofs stop at the library's edge. They say nothing of a call that runs out of memory, or of how long a call takes. They don't know about a save that never arrived or has been forgotten, so a replay that's older than `memory` may be digested again.

@@ -72,7 +72,9 @@ spec fn is_pushed(
 ) -> Bool {
   arrival == arrival_of(line.save, before.status(line.page, line.revision)) and every title: Text {
     is_new = arrival is :accepted and title == line.page
-    after.active_at(title) == (if is_new { now } else { before.active_at(title) })
+    was_active_at = before.active_at(title)
+    after.active_at(title)
+        == (if is_new { max(now, was_active_at else now) } else { was_active_at })
       and every revision: Revision {
         was = before.status(title, revision)
         status = after.status(title, revision)
@@ -171,7 +173,8 @@ fn Digester.add(edit self, take line: Line, now: Moment) -> Arrival {
 
   claim every title: Text {
     is_new = result is :accepted and title == line.page
-    @active_at(title) == if is_new { now } else { (old self).active_at(title) }
+    was = (old self).active_at(title)
+    @active_at(title) == if is_new { max(now, was else now) } else { was }
   }
 
   Line { page: title, revision, save } = take line
@@ -180,7 +183,7 @@ fn Digester.add(edit self, take line: Line, now: Moment) -> Arrival {
   arrival = page.add(revision, save, now)
   if arrival is :accepted {
     if was_active_at is some(at) { _ = @active.remove((at, title)) }
-    _ = @active.put((now, title), ())
+    _ = @active.put((max(now, was_active_at else now), title), ())
   }
 
   arrival

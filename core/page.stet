@@ -13,7 +13,7 @@ pub type Arrival = accepted | replayed | conflicting
 pub type Page {
   pub readonly saves: Map<Revision, Save>,
   digested_at: Map<Revision, Moment>,
-  pub readonly active_at: Moment?,  // When a save last arrived, or none if no save is waiting.
+  pub readonly active_at: Moment?,  // The latest time of any waiting save, if there is one.
 }
   claim every revision, _ in @digested_at { @saves.has(revision) }
   claim (@active_at is none) == every revision, _ in @saves { @digested_at.has(revision) }
@@ -36,7 +36,7 @@ pub spec fn arrival_of(save: Save, was: Status) -> Arrival {
 pub fn Page.add(edit self, revision: Revision, take save: Save, now: Moment) -> Arrival {
   claim result == arrival_of(save, (old self).status(revision))
   claim if result is :accepted {
-    @status(revision) == :waiting(save) and @active_at == now
+    @status(revision) == :waiting(save) and @active_at == max(now, (old @active_at) else now)
   } else {
     identical(self, old self)
   }
@@ -50,7 +50,7 @@ pub fn Page.add(edit self, revision: Revision, take save: Save, now: Moment) -> 
   }
 
   @saves[revision] = save
-  @active_at = now
+  @active_at = max(now, @active_at else now)
   :accepted
 }
 

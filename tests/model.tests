@@ -169,7 +169,10 @@ fn Model.push(edit self, save: Edit, now: Moment) -> Arrival {
 }
 
 fn Model.active_at(self, page: Str) -> Moment? {
-  @seen.last_where(each => each.save.page == page and each.digested is none)?.arrived
+  @seen
+    .filter(each => each.save.page == page and each.digested is none)
+    .map(each => each.arrived)
+    .max()
 }
 
 fn Model.digest(edit self, page: Str, now: Moment) -> Digest {
