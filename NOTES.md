@@ -23,7 +23,7 @@
 ## Other rules
 - A revision is known by its page and its number. Titles, names and fingerprints are compared byte for byte, and a page that's renamed is a new page.
 - Where two lines for one revision differ, the first stands. Neither a replay nor a bad line keeps a page active.
-- Times are taken as the caller gives them. A page's quiet time counts from the latest time given with any of its waiting saves.
+- Times are taken as the caller gives them. If they all come straight from Go's `time.Now`, setting the system's clock makes no difference. A page's quiet time counts from the latest time given with any of its waiting saves.
 - An episode ends when it's digested. A save that arrives after the quiet time, but before the poll, still joins it.
 - Only a new save makes old ones expire, so an outage alone doesn't use up the memory.
 - Saves are in the order of their numbers, except that a save's ancestors are moved ahead of it. A loop of links starts at its lowest revision, unless a still lower one descends from the loop.

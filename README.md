@@ -104,7 +104,7 @@ The proofs stop at the library's edge. They say nothing of a call that runs out 
 ## What's only tested
 - The order of a digest's disputes and of a reversal's editors, and so that the whole digest is the same however its lines arrived. Whole digests are compared with a plain model's, on feeds that are shuffled and replayed, and have gaps, conflicts, forks, loops and numbers that run against the links.
 - Which reason is given for a bad line.
-- All of the Go code. That includes passing on times, `quiet` and `memory` to the microsecond, several goroutines at once, freeing each digest, the command's flags, and a feed of half a million saves.
+- All of the Go code. That includes passing on times, `quiet` and `memory` to the microsecond, a system clock that's set, several goroutines at once, freeing each digest, the command's flags, and a feed of half a million saves.
 - That if memory runs out inside the library, that Digester is lost, and its calls return errors.
 
 ## What's checked at run time

@@ -55,9 +55,15 @@ var arrivals = [...]Arrival{
 }
 
 // A Digester follows one feed. Any number of goroutines may use it at once.
+//
+// It measures the time between two calls as time.Time.Sub does, so if their times come straight from
+// time.Now, setting the system's clock makes no difference.
 type Digester struct {
 	mutex sync.Mutex
 	state *C.state // This is in C's memory, since the library keeps pointers to its heap.
+
+	last time.Time     // The time of the last call.
+	step time.Duration // How far the system's clock has been set ahead since the first call.
 }
 
 // New returns a Digester, which has to be closed. A page is quiet once no new save has arrived for
@@ -84,14 +90,14 @@ func New(quiet, memory time.Duration) (*Digester, error) {
 // Push takes one line, which arrived at now. It has a page, revision, parent revision, editor, size
 // and fingerprint, with tabs between them.
 func (d *Digester) Push(line string, now time.Time) (Arrival, error) {
-	at, err := moment(now)
-	if err != nil {
-		return 0, err
-	}
 	d.mutex.Lock()
 	defer d.mutex.Unlock()
 	if d.state == nil {
 		return 0, ErrClosed
+	}
+	at, err := d.moment(now)
+	if err != nil {
+		return 0, err
 	}
 
 	bytes := C.digester_Bytes{data: (*C.uint8_t)(unsafe.StringData(line)), size: C.size_t(len(line))}
@@ -138,15 +144,15 @@ func (d *Digester) Close() {
 // drain calls next until it gives no digest. On an error it still returns the digests so far, since
 // they won't be made again.
 func (d *Digester) drain(now time.Time, next func(*C.state, C.digester_Moment) C.digester_TryStatus) ([]Digest, error) {
-	at, err := moment(now)
-	if err != nil {
-		return nil, err
-	}
 	d.mutex.Lock()
 	defer d.mutex.Unlock()
 	s := d.state
 	if s == nil {
 		return nil, ErrClosed
+	}
+	at, err := d.moment(now)
+	if err != nil {
+		return nil, err
 	}
 
 	var digests []Digest
@@ -175,13 +181,17 @@ func call(try func() C.digester_TryStatus) error {
 	return nil
 }
 
-// moment refuses a time that's out of the library's range, which would otherwise stop the call.
-func moment(t time.Time) (C.digester_Moment, error) {
+// moment gives the time by a clock that's never set. It refuses a time that's out of the library's
+// range, which would otherwise stop the call. The mutex has to be held.
+func (d *Digester) moment(t time.Time) (C.digester_Moment, error) {
 	const mostSeconds = (1 << 59) / 1_000_000
-	if seconds := t.Unix(); seconds <= -mostSeconds || seconds >= mostSeconds {
+	step := d.step + (t.Round(0).Sub(d.last) - t.Sub(d.last)) // Round drops the monotonic reading.
+	steady := t.Add(-step)
+	if seconds := steady.Unix(); seconds <= -mostSeconds || seconds >= mostSeconds {
 		return 0, fmt.Errorf("%v is more than 18,000 years from 1970", t)
 	}
-	return C.digester_Moment(t.UnixMicro()), nil
+	d.last, d.step = t, step
+	return C.digester_Moment(steady.UnixMicro()), nil
 }
 
 func duration(d time.Duration) C.digester_Duration { return C.digester_Duration(d.Microseconds()) }
