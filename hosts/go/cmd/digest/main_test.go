@@ -4,6 +4,7 @@ import (
 	"bufio"
 	"context"
 	"errors"
+	"fmt"
 	"io"
 	"os"
 	"os/exec"
@@ -114,4 +115,27 @@ func TestAnInterruptFlushes(t *testing.T) {
 	if err != nil || out.String() != "\"Tea\"\n  survived  \"ann\" [1], size 5 (+5)\n" {
 		t.Fatalf("got %v and %q", err, out.String())
 	}
+}
+
+// checkInterrupt sends lines that are all taken in one read, and interrupts after the first few.
+func checkInterrupt(t *testing.T, before, after int) {
+	t.Helper()
+	var lines []string
+	for page := range before + after {
+		lines = append(lines, fmt.Sprintf("%d\t1\t0\tann\t5\ta\n", page))
+	}
+	feed, toFeed := io.Pipe()
+	defer toFeed.Close()
+	go io.WriteString(toFeed, strings.Join(lines[:before], "")+"junk\n"+strings.Join(lines[before:], ""))
+	ctx, interrupt := context.WithCancel(context.Background())
+	defer interrupt()
+	var out strings.Builder
+	err := follow(ctx, time.Hour, time.Hour, feed, &out, interrupter(interrupt))
+	if got := strings.Count(out.String(), "survived"); got != len(lines) || err != nil {
+		t.Fatalf("an interrupt after %d of %d saves gave %v, and digested %d", before, len(lines), err, got)
+	}
+}
+
+func TestAnInterruptDigestsTheBacklog(t *testing.T) {
+	checkInterrupt(t, 0, 200)
 }
