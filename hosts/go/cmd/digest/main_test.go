@@ -139,3 +139,11 @@ func checkInterrupt(t *testing.T, before, after int) {
 func TestAnInterruptDigestsTheBacklog(t *testing.T) {
 	checkInterrupt(t, 0, 200)
 }
+
+func TestEachLineThatWasReadIsDigestedWhereverTheInterruptFalls(t *testing.T) {
+	for before := 0; before <= 100; before += 25 {
+		for after := range 130 {
+			checkInterrupt(t, before, after)
+		}
+	}
+}
