@@ -28,7 +28,7 @@ That prints:
       survived  "Bo" [111], size 5300
       reversal  "Bo" reversed ["Vic"] in 105, back to 102
 
-This small caller reads standard input for as long as it's open, and takes `-quiet 10m` and `-memory 24h`. It reports a bad line on standard error and carries on. `go test ./...` runs the Go tests.
+This small caller reads standard input for as long as it's open, and takes `-quiet 10m` and `-memory 24h`. It reports a bad line on standard error and carries on. At an interrupt, it stops reading, and digests each whole line that it had read. `go test ./...` runs the Go tests.
 
 ## The feed
 A line is UTF-8, and has six fields with tabs between them. It may end in LF or CR LF.
@@ -104,7 +104,7 @@ The proofs stop at the library's edge. They say nothing of a call that runs out 
 ## What's only tested
 - The order of a digest's disputes and of a reversal's editors, and so that the whole digest is the same however its lines arrived. Whole digests are compared with a plain model's, on feeds that are shuffled and replayed, and have gaps, conflicts, forks, loops and numbers that run against the links.
 - Which reason is given for a bad line.
-- All of the Go code. That includes passing on times, `quiet` and `memory` to the microsecond, a system clock that's set, several goroutines at once, freeing each digest, the command's flags, and a feed of half a million saves.
+- All of the Go code. That includes passing on times, `quiet` and `memory` to the microsecond, a system clock that's set, several goroutines at once, freeing each digest, the command's flags and interrupts, and a feed of half a million saves.
 - That if memory runs out inside the library, that Digester is lost, and its calls return errors.
 
 ## What's checked at run time

@@ -46,7 +46,7 @@ func follow(ctx context.Context, quiet, memory time.Duration, feed io.Reader, ou
 	lines := make(chan string, 64)
 	var readErr error
 	go func() {
-		readErr = readLines(feed, lines)
+		readErr = readLines(interruptible{ctx, feed}, lines)
 		close(lines)
 	}()
 	ticker := time.NewTicker(100 * time.Millisecond)
@@ -59,7 +59,9 @@ func follow(ctx context.Context, quiet, memory time.Duration, feed io.Reader, ou
 	for number := 0; ; {
 		select {
 		case line, ok := <-lines:
-			if !ok {
+			if !ok && readErr == errInterrupted {
+				return emit(d.Flush)
+			} else if !ok {
 				return errors.Join(readErr, emit(d.Flush))
 			}
 			number++
@@ -75,9 +77,36 @@ func follow(ctx context.Context, quiet, memory time.Duration, feed io.Reader, ou
 			if err := emit(d.Poll); err != nil {
 				return err
 			}
-		case <-ctx.Done():
-			return emit(d.Flush)
 		}
+	}
+}
+
+var errInterrupted = errors.New("interrupted")
+
+// An interruptible feed ends at an interrupt, so the lines that were read before it are all pushed.
+type interruptible struct {
+	ctx  context.Context
+	feed io.Reader
+}
+
+func (r interruptible) Read(p []byte) (int, error) {
+	if r.ctx.Err() != nil {
+		return 0, errInterrupted
+	}
+
+	// The feed's own Read can't be canceled, so it may outlive this call, and mustn't be given p.
+	var size int
+	buffer, done := make([]byte, len(p)), make(chan error, 1)
+	go func() {
+		var err error
+		size, err = r.feed.Read(buffer)
+		done <- err
+	}()
+	select {
+	case err := <-done:
+		return copy(p, buffer[:size]), err
+	case <-r.ctx.Done():
+		return 0, errInterrupted
 	}
 }
 
