@@ -34,8 +34,6 @@ proof fn none_is_repeated(order: [Revision]) {
 
   claim every at in 0..order.size {
     every later in at + 1..order.size { order[at] != order[later] }
-  } by {
-    if order[at] == order[later] { count_of_repeated(order, at, later) }
   }
 }
 
@@ -46,9 +44,6 @@ proof fn path_is_chained(chain: [Revision], saves: Map<Revision, Save>) {
   claim is_chained(chain, saves) and needs_only_its_lowest(chain, saves)
 
   none_is_repeated(chain)
-  prove every at in 0..chain.size - 1 { not is_lowest_left(at, chain) }
-  prove every at in 1..chain.size { is_parent(chain[at - 1], chain[at], saves) }
-  prove every at in 0..chain.size { not is_parent(chain[chain.size - 1], chain[at], saves) }
 }
 
 proof fn loop_is_chained(ring: [Revision], chain: [Revision], saves: Map<Revision, Save>) {
@@ -59,17 +54,8 @@ proof fn loop_is_chained(ring: [Revision], chain: [Revision], saves: Map<Revisio
   claim every revision: Revision { chain.count_of(revision) == ring.count_of(revision) }
   claim is_chained(chain, saves) and needs_only_its_lowest(chain, saves)
 
-  prove ring == ring[..ring.size - 1] + [ring[ring.size - 1]]
-
   none_is_repeated(chain)
   prove is_lowest_left(0, chain)
-  prove every at in 1..chain.size { is_parent(chain[at - 1], chain[at], saves) }
-  prove every at in 0..chain.size - 1 { is_parent(chain[at], chain[at + 1], saves) }
-  prove every at in 1..chain.size {
-    every later in at..chain.size { not is_parent(chain[later], chain[at], saves) }
-  }
-
-  prove chain.size == 1 or closes_loop(chain.size - 1, chain, saves)
 }
 
 spec fn needs_only_its_lowest(chain: [Revision], saves: Map<Revision, Save>) -> Bool {
@@ -116,10 +102,6 @@ proof fn chain_is_added(
   }
 
   prove every at in 0..order.size {
-    if is_lowest_left(at, both) { is_lowest_left(at, order) }
-  }
-
-  prove every at in 0..order.size {
     if needs_to_be_lowest(at, order, saves) { is_lowest_left(at, both) }
   }
 
@@ -130,18 +112,6 @@ proof fn chain_is_added(
   prove every at in 0..chain.size {
     is_lowest_left(order.size + at, both) == is_lowest_left(at, chain)
   }
-
-  prove every at in 0..chain.size {
-    if closes_loop(at, chain, saves) { closes_loop(order.size + at, both, saves) }
-  }
-
-  prove every at in 0..order.size {
-    if needs_to_be_lowest(at, both, saves) { needs_to_be_lowest(at, order, saves) }
-  }
-
-  prove every at in order.size..both.size {
-    if needs_to_be_lowest(at, both, saves) { needs_to_be_lowest(at - order.size, chain, saves) }
-  }
 }
 
 proof fn same_saves(order: [Revision], a: Map<Revision, Save>, b: Map<Revision, Save>) {
@@ -150,7 +120,6 @@ proof fn same_saves(order: [Revision], a: Map<Revision, Save>, b: Map<Revision, 
   claim is_repaired(order, b)
 
   prove every revision: Revision { a.get(revision) == b.get(revision) }
-  prove every at in 0..order.size { closes_loop(at, order, a) == closes_loop(at, order, b) }
 }
 
 proof fn sorted_is_repaired(history: [Revision], saves: Map<Revision, Save>) {
@@ -215,9 +184,7 @@ proof fn loops_agree(a: [Revision], b: [Revision], saves: Map<Revision, Save>) {
 
   a_end = first_parent(a, saves)
   b_end = first_parent(b, saves)
-  none_is_repeated(b)
   prove a.has(b[b_end])
-  prove a[a_end] == b[b_end]
   ancestors_agree(a, b, a_end, b_end - a_end, saves)
 }
 
@@ -228,17 +195,12 @@ proof fn rest_is_chained(order: [Revision], cut: Int, saves: Map<Revision, Save>
 
   rest = order[cut..]
   none_is_repeated(order)
-  prove order == order[..cut] + rest
   prove every at in 1..cut { is_parent(order[at - 1], order[at], saves) }
   prove every at in 0..cut {
     every later in cut..order.size { not is_parent(order[later], order[at], saves) }
   }
 
   prove every at in 0..rest.size { is_lowest_left(at, rest) == is_lowest_left(at + cut, order) }
-  prove every at in cut..order.size { is_lowest_left(at - cut, rest) == is_lowest_left(at, order) }
-  prove every at in 0..rest.size {
-    if closes_loop(at + cut, order, saves) { closes_loop(at, rest, saves) }
-  }
 }
 
 // Where the lowest save is, among those from `from` on.
@@ -268,7 +230,6 @@ proof fn starts_agree(a: [Revision], b: [Revision], saves: Map<Revision, Save>) 
 
   a_end = lowest_at(0, a)
   b_end = lowest_at(0, b)
-  prove b.has(a[a_end]) and a.has(b[b_end])
   prove a[a_end] == b[b_end]  // Neither is lower than the other.
   extra = b_end - a_end
   ancestors_agree(a, b, a_end, extra, saves)
@@ -277,15 +238,7 @@ proof fn starts_agree(a: [Revision], b: [Revision], saves: Map<Revision, Save>) 
     parent = b[extra - 1]
     none_is_repeated(b)
     prove is_parent(parent, a[0], saves) and a.has(parent)
-    if a.find(parent) is some(at) {
-      prove at > a_end
-      prove every between in 0..at { is_lowest_left(0, a) or not is_lowest_left(between + 1, a) }
-      if a_end > 0 {
-        prove is_parent(a[a_end - 1], a[a_end], saves) and is_lowest_left(0, a)
-      }
-
-      loop_starts_at_lowest(a, b, at, b_end, saves)
-    }
+    if a.find(parent) is some(at) { loop_starts_at_lowest(a, b, at, b_end, saves) }
   }
 }
 
@@ -306,7 +259,6 @@ proof fn loop_starts_at_lowest(
 
   none_is_repeated(a)
   none_is_repeated(b)
-  prove is_parent(b[b_end - 1], b[b_end], saves)
   extra = a_last - (b_end - 1)
   if extra <= 0 {
     ancestors_agree(a, b, a_last, -extra, saves)
@@ -314,7 +266,6 @@ proof fn loop_starts_at_lowest(
     ancestors_agree(b, a, b_end - 1, extra, saves)
     parent = a[extra - 1]
     prove is_parent(parent, b[0], saves) and b.has(parent)
-    if b.find(parent) is some(at) { prove at >= b_end }
   }
 }
 
