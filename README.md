@@ -79,7 +79,7 @@ for _, digest := range digests {
 ```
 
 - `quiet` is how long a page goes without a new save before `Poll` digests it.
-- `memory` is how long a save is remembered after its digest. Make it longer than your longest replay, since a save that has been forgotten is digested again. A return is only seen if the save that it goes back to is still remembered when the page's episode begins.
+- `memory` is how long a save is remembered after its digest. Make it longer than your longest outage and replay together, since a save that has been forgotten is digested again. A return is only seen if the save that it goes back to is still remembered when the page's episode begins. Otherwise the edit that it removed is said to have survived.
 - `Push` says whether a line was `Accepted`, `Replayed` or `Conflicting`. A line that it can't read gives `ErrBadLine`, and changes nothing.
 - `Flush` digests every page at once. Call it before `Close`.
 - Goroutines may share a Digester. hosts/go/digest.go describes a digest's fields.

@@ -120,7 +120,7 @@ test "a return that arrives within the memory is seen, though its digest comes l
   expect digester.pages["Tea"].saves.keys() == [2, 3, 5]
 }
 
-test "the replay after an outage is recognized, however long the outage was" {
+test "the replay after a long outage is recognized until a new save comes" {
   var digester = Digester.new(quiet: 10m, memory: 1h)
   digester.save("Tea", "1 0 ann 10 a", at: 0)
   digester.save("Milk", "2 0 bo 5 a", at: 0)
@@ -128,6 +128,8 @@ test "the replay after an outage is recognized, however long the outage was" {
   expect digester.poll(at: 9000) == []
   expect digester.save("Tea", "1 0 ann 10 a", at: 9000) == :replayed
   expect digester.save("Milk", "2 0 bo 5 a", at: 9000) == :replayed
+  digester.save("Sugar", "3 0 cy 5 a", at: 9000)
+  expect digester.save("Milk", "2 0 bo 5 a", at: 9000) == :accepted  // NOTES.md asks about this.
 }
 
 test "pages come out longest quiet first, and by title in a tie" {
