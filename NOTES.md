@@ -1,19 +1,5 @@
 # Notes
 
-## Open questions
-- **Should a page's newest save be remembered for good?** We forget it like any other. So on a page that nobody has edited for longer than `memory`, vandalism and its revert are both said to have survived. Keeping it would catch that, but memory would grow with every page that's ever edited.
-- **Should an outage count against `memory`?** It does, from the first new save after it. So if the outage was longer than `memory`, and a new save comes before the replay has ended, the rest of the replay is digested again. Not counting it needs a rule for how long a silence is an outage.
-- **Should a late save bring out a reversal that was missed?** We only list a reversal in the digest of the save that made it. If the save that it removed, or went back to, arrives after that digest, the reversal is in none, and a dispute that it completes waits for the next reversal.
-- **What does a line look like?** The spec names the fields and no format. We take the six in the spec's order, with tabs between them.
-- **How long is "quiet", and how old is "recent"?** The caller sets both. Lines carry no time, so the caller also gives the time of each call.
-- **Does a replay have to be recognized after the service restarts?** We assume not. A digester lives in memory, so a new one digests whatever it's given, including revisions that the old one did.
-- **When have editors "kept reversing each other"?** We say that it takes two editors, and three reversals between them, with at least one each way. Editors who take turns on one side aren't added together.
-- **Should a page that never goes quiet get a digest anyway?** The spec gives no longest episode, so it waits until it's quiet or the caller flushes.
-- **Can the feed hide an editor or a fingerprint?** We assume not, and refuse a line where one is empty, so its revision is in no digest and shows as a gap. A placeholder would be taken for one editor, or for the same content.
-- **Where links can't decide, can the numbers be trusted?** We assume that revisions are numbered as they're saved. If 4 follows 1, and 3 follows a missing 2, we read that as a fork, in the order 1, 3, 4. On a feed with random ids, that could put a stranger between a save and its parent.
-- **Does a save on an abandoned branch count?** A fork's branches are read as one history. So a save that lost a race is said to have survived, and if it was a return, what it passed over is called undone, though the other branch kept it.
-- **Should a time that's far in the future be refused?** We can't tell it from a long outage, so we believe it. A new save with such a time holds its page until a flush, and makes the digested saves of every page with none waiting expire, so their replay is digested again.
-
 ## Rules that must always hold
 1. Every revision appears in exactly one digest, even if a recent part of the feed is replayed.
 2. An edit counts as undone only when an earlier fingerprint returns.
@@ -25,11 +11,18 @@
 
 ## Other rules
 - A revision is known by its page and its number. Titles, names and fingerprints are compared byte for byte, and a page that's renamed is a new page.
+- A line with an empty editor or fingerprint is refused, so a revision that the feed hides in that way is in no digest, and shows as a gap.
 - Where two lines for one revision differ, the first stands. Neither a replay nor a bad line keeps a page active.
 - Times are taken as the caller gives them. If they all come straight from Go's `time.Now`, setting the system's clock makes no difference. A page's quiet time counts from the latest time given with any of its waiting saves.
+- A time that's far in the future is believed. A new save with one holds its page until a flush, and makes the digested saves of every page with none waiting expire.
+- A page that never goes quiet gets no digest until the caller flushes.
 - An episode ends when it's digested. A save that arrives after the quiet time, but before the poll, still joins it.
-- Only a new save makes old ones expire, so a replay that comes straight after an outage is recognized.
+- Only a new save makes old ones expire, so a replay that comes straight after an outage is recognized. But the outage counts against `memory`. If it was longer, and a new save comes before the replay has ended, the rest of the replay is digested again.
+- A page's newest save is forgotten like any other.
+- A digester lives in memory, so after a restart the new one digests whatever it's given, including revisions that the old one did.
 - Saves are in the order of their numbers, except that a save's ancestors are moved ahead of it. A loop of links starts at its lowest revision, unless a still lower one descends from the loop.
+- Where links can't decide, the numbers are trusted. If 4 follows 1, and 3 follows a missing 2, that's a fork, in the order 1, 3, 4.
+- A fork's branches are read as one history. So a save that lost a race is said to have survived, and if it was a return, what it passed over is called undone, though the other branch kept it.
 - Saves of any size are merged. A run is split where only part of it was undone, and never spans two digests.
 - What the page says is the content of its last remembered save, in the repaired order.
 - A return counts across a gap, and to a save in an earlier digest. A return to content that was never seen can't be recognized.
@@ -37,7 +30,9 @@
 - A save with the same fingerprint as the one before it reverses nobody, and its editor isn't reversed by a later return. That's so even with a gap between the two.
 - An editor who undoes their own save makes a reversal, which counts toward no dispute.
 - A digest is final. If an edit is undone after its digest, the later digest lists the reversal, and not the edit again. A save that arrives after its neighbors' digest goes in the page's next one.
+- A reversal is only listed in the digest of the save that made it. If the save that it removed, or went back to, arrives after that digest, the reversal is in none, and a dispute that it completes waits for the next reversal.
 - A digest may point to a revision from another digest, as the one that undid a run or that a reversal went back to. Only its runs list the revisions that belong to it.
+- A dispute is between two editors. Editors who take turns on one side aren't added together.
 - A dispute counts all of a page's remembered reversals, and is reported by each digest that adds to it. A digest lists its disputes in the order of their first reversals in it.
 - Pages come out longest quiet first, and by title in a tie.
 - The command takes a last line with no ending as whole, so a feed that's cut inside a fingerprint gives that save a wrong one. A byte order mark is part of the first title.

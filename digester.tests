@@ -129,7 +129,7 @@ test "the replay after a long outage is recognized until a new save comes" {
   expect digester.save("Tea", "1 0 ann 10 a", at: 9000) == :replayed
   expect digester.save("Milk", "2 0 bo 5 a", at: 9000) == :replayed
   digester.save("Sugar", "3 0 cy 5 a", at: 9000)
-  expect digester.save("Milk", "2 0 bo 5 a", at: 9000) == :accepted  // NOTES.md asks about this.
+  expect digester.save("Milk", "2 0 bo 5 a", at: 9000) == :accepted  // The outage counts.
 }
 
 test "pages come out longest quiet first, and by title in a tie" {
