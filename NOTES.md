@@ -1,13 +1,14 @@
 # Notes
 
 ## Rules that must always hold
-1. Every revision appears in exactly one digest, even if a recent part of the feed is replayed.
+1. Every pushed revision appears in exactly one digest, even if a recent part of the feed is replayed, and whatever is supplied and whenever.
 2. An edit counts as undone only when an earlier fingerprint returns.
 3. What the page says at the time of its digest is never reported as undone.
 4. Saves are never merged across a missing revision, and nobody is credited with another editor's save.
 5. A page's digest doesn't depend on the order in which its lines arrived.
 6. A page is digested when it has gone quiet, and not before, unless the caller flushes.
 7. Nobody is said to be in a dispute unless they reversed someone who also reversed them.
+8. A revision that was only supplied is in no run of any digest.
 
 ## Other rules
 - A revision is known by its page and its number. Titles, names and fingerprints are compared byte for byte, and a page that's renamed is a new page.
@@ -36,3 +37,10 @@
 - A dispute counts all of a page's remembered reversals, and is reported by each digest that adds to it. A digest lists its disputes in the order of their first reversals in it.
 - Pages come out longest quiet first, and by title in a tie.
 - The command takes a last line with no ending as whole, so a feed that's cut inside a fingerprint gives that save a wrong one. A byte order mark is part of the first title.
+- A revision is wanted when it's the parent of a waiting save and isn't known on that page. A digest never waits for one, and lists those still wanted as missing.
+- A supplied line is refused, replayed or conflicting as a pushed one would be, except that a background save counts as known. Otherwise it's taken if it's wanted, or if its page has a waiting save with a higher number. One that comes before such a save is unneeded, and isn't kept for later.
+- A taken line becomes a background save, which counts like a save from an earlier digest. No run is merged across it, and it doesn't make its own parent wanted.
+- A background save's reversal counts toward a dispute, but isn't listed, so it takes a pushed save's reversal to have the dispute reported.
+- Supplying never delays or hastens a digest, and makes nothing expire. A background save is remembered for as long as the saves that were waiting on its page when it was taken.
+- Pushing a revision that's only known as background is a new save in every way, so it also makes old ones expire. Its fields replace the supplied ones.
+- In a history file, the first good line for a page's revision stands, and later ones aren't reported. The file is read once, before the feed.
