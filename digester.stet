@@ -11,6 +11,9 @@ import ./core/page { Arrival, Page, Status, arrival_of, is_expired, is_kept_or_e
 
 pub type Period = Duration where it >= 0s
 
+// A revision that's the parent of a waiting save, and isn't known on that page.
+pub data Wanted { page: Text, revision: Revision }
+
 pub type Digester {
   quiet: Period,
   memory: Period,
@@ -231,6 +234,18 @@ spec fn has_only_expired(before: Digester, after: Digester, now: Moment) -> Bool
 }
 
 fn is_earlier(a: (Moment, Text), b: (Moment, Text)) -> Bool { a.0 < b.0 }
+
+// Lists each wanted revision once. Pages are in the order that a flush would digest them, and a
+// page's revisions are lowest first.
+export fn Digester.wanted(self) -> List<Wanted> {
+  var wanted = List<Wanted>()
+  for entry in @active.iter() {
+    title = entry.key.1
+    for revision in @pages[title].list_wanted() { wanted.push(Wanted { page: title, revision }) }
+  }
+
+  wanted
+}
 
 // Digests the page that has been quiet for longest, or returns none if no page is quiet.
 export fn Digester.next_quiet(edit self, now: Moment) -> Digest? {

@@ -58,7 +58,7 @@ spec fn has_rising_links(saves: Map<Revision, Save>) -> Bool {
   }
 }
 
-spec fn is_ascending(order: [Revision]) -> Bool {
+pub spec fn is_ascending(order: [Revision]) -> Bool {
   every at in 0..order.size {
     every later in at + 1..order.size { order[at] < order[later] }
   }

@@ -14,15 +14,37 @@ pub type Page {
   pub readonly saves: Map<Revision, Save>,
   digested_at: Map<Revision, Moment>,
   pub readonly active_at: Moment?,  // The latest time of any waiting save, if there is one.
+  wanted: Set<Revision>,            // This is kept so that asking doesn't go over all of the saves.
 }
   claim every revision, _ in @digested_at { @saves.has(revision) }
   claim (@active_at is none) == every revision, _ in @saves { @digested_at.has(revision) }
+  claim every revision: Revision { @wanted.has(revision) == @is_wanted(revision) }
 
-pub fn Page.new() -> Page { Page { saves: Map(), digested_at: Map(), active_at: none } }
+pub fn Page.new() -> Page {
+  Page { saves: Map(), digested_at: Map(), active_at: none, wanted: Set() }
+}
 
 pub spec fn Page.status(self, revision: Revision) -> Status {
   save = @saves.get(revision) else return :unknown
   if @digested_at.get(revision) is some(at) { :digested(save, at) } else { :waiting(save) }
+}
+
+// Says that the revision isn't known, and is the parent of a waiting save.
+pub spec fn Page.is_wanted(self, revision: Revision) -> Bool {
+  @status(revision) is :unknown
+    and any child, save in @saves { @status(child) is :waiting(_) and save.parent == revision }
+}
+
+// Says that `revisions` has just the wanted ones, once each and lowest first.
+pub spec fn Page.wants_just(self, revisions: [Revision]) -> Bool {
+  order.is_ascending(revisions)
+    and every revision: Revision { revisions.has(revision) == @is_wanted(revision) }
+}
+
+pub fn Page.list_wanted(self) -> List<Revision> {
+  claim @wants_just(result)
+
+  @wanted.keys().sorted()
 }
 
 // What becomes of a line, given the status that its revision had.
@@ -49,6 +71,8 @@ pub fn Page.add(edit self, revision: Revision, take save: Save, now: Moment) -> 
     return if first == save { :replayed } else { :conflicting }
   }
 
+  if save.parent is some(parent) and not @saves.has(parent) { @wanted.add(parent) }
+  @wanted.swap_remove(revision)  // This comes second, since a save may be its own parent.
   @saves[revision] = save
   @active_at = max(now, @active_at else now)
   :accepted
@@ -78,6 +102,7 @@ pub fn Page.end_episode(edit self, title: Str, now: Moment) -> Digest {
   }
 
   @active_at = none
+  @wanted = Set()
   digest.summarize(title, @saves, episode)
 }
 
@@ -93,6 +118,8 @@ pub spec fn is_expired(status: Status, now: Moment, memory: Duration) -> Bool {
 
 // Forgets the saves that were digested more than `memory` ago.
 pub fn Page.forget(edit self, now: Moment, memory: Duration) {
+  proved require @active_at is none
+
   claim @active_at == old @active_at
   claim every revision: Revision {
     is_kept_or_expired((old self).status(revision), @status(revision), now, memory)

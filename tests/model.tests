@@ -5,7 +5,7 @@ import /core/digest { Digest }
 import /core/disputes { Dispute, Reversal }
 import /core/page { Arrival }
 import /core/runs { Run, Undo }
-import /digester { Digester }
+import /digester { Digester, Wanted }
 
 const quiet = 10m
 const memory = 40m
@@ -175,6 +175,24 @@ fn Model.active_at(self, page: Str) -> Moment? {
     .max()
 }
 
+fn Model.active(self) -> List<(Moment, Text)> {
+  pages.filter_map(page => (try @active_at(page), page)).sorted()
+}
+
+fn Model.wanted_on(self, page: Str) -> List<Int> {
+  known = @seen.filter(each => each.save.page == page)
+  var parents = List<Int>()
+  for child in known.filter(each => each.digested is none) {
+    parents.push_unique(child.save.parent)
+  }
+
+  parents.filter(parent => parent != 0 and known.all(each => each.save.revision != parent)).sorted()
+}
+
+fn Model.wanted(self) -> List<Wanted> {
+  @active().flat_map(((_, page)) => @wanted_on(page).map(revision => Wanted { page, revision }))
+}
+
 fn Model.digest(edit self, page: Str, now: Moment) -> Digest {
   known = @seen.filter(each => each.save.page == page)
   waiting = known.filter(each => each.digested is none)
@@ -186,9 +204,8 @@ fn Model.digest(edit self, page: Str, now: Moment) -> Digest {
 }
 
 fn Model.drain(edit self, is_flush: Bool, now: Moment) -> List<Digest> {
-  active = pages.filter_map(page => (try @active_at(page), page))
   var digests = List<Digest>()
-  for (at, page) in active.sorted() {
+  for (at, page) in @active() {
     if is_flush or now - at >= quiet { digests.push(@digest(page, now)) }
   }
 
@@ -256,6 +273,7 @@ fn compare_on_feed(seed: u64, links: Links, is_renumbered: Bool) {
       }
 
       expect digester.push(save.line(), now) == model.push(save, now)
+      expect digester.wanted() == model.wanted()
     }
 
     // Now and then, the caller's clock is set back.

@@ -11,6 +11,7 @@ package digester
 //   digester_Heap heap;
 //   digester_Digester handle;
 //   digester_DigestOrNone next;
+//   digester_WantedList wanted;
 // } state;
 import "C"
 
@@ -114,6 +115,32 @@ func (d *Digester) Push(line string, now time.Time) (Arrival, error) {
 		return 0, fmt.Errorf("%w: %s", ErrBadLine, C.GoStringN(reason.data, C.int(reason.size)))
 	}
 	return arrivals[code], nil
+}
+
+// A Wanted revision is the parent of a waiting save, and isn't known on that page.
+type Wanted struct {
+	Page     string
+	Revision int64
+}
+
+// Wanted lists each wanted revision once, and changes nothing. Pages are in the order that Flush
+// would digest them, and a page's revisions are lowest first.
+func (d *Digester) Wanted() ([]Wanted, error) {
+	d.mutex.Lock()
+	defer d.mutex.Unlock()
+	s := d.state
+	if s == nil {
+		return nil, ErrClosed
+	}
+
+	err := call(func() C.digester_TryStatus { return C.digester_try_Digester_wanted(&s.heap, &s.handle, &s.wanted) })
+	if err != nil {
+		return nil, err
+	}
+	wanted := goSlice(&s.wanted.data, s.wanted.size, func(w *C.digester_Wanted) Wanted {
+		return Wanted{Page: goString(&w.page), Revision: int64(w.revision)}
+	})
+	return wanted, call(func() C.digester_TryStatus { return C.digester_try_drop_WantedList(&s.heap, &s.wanted) })
 }
 
 // Poll returns a digest for each page that's quiet at now, longest quiet first.

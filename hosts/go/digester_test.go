@@ -145,7 +145,8 @@ func TestRunningOutOfMemoryIsAnErrorFromThenOn(t *testing.T) {
 	_, pushErr := d.Push("Tea\t3\t2\tann\t5\tc", start)
 	_, pollErr := d.Poll(start)
 	_, flushErr := d.Flush(start)
-	for i, err := range []error{hugeErr, pushErr, pollErr, flushErr} {
+	_, wantedErr := d.Wanted()
+	for i, err := range []error{hugeErr, pushErr, pollErr, flushErr, wantedErr} {
 		if err == nil || !strings.HasPrefix(err.Error(), "the digester has stopped: ") {
 			t.Errorf("call %d gave %v", i, err)
 		}
@@ -189,6 +190,9 @@ func TestMisuseIsAnError(t *testing.T) {
 	}
 	if _, err := d.Poll(start); err != ErrClosed {
 		t.Errorf("Poll gave %v", err)
+	}
+	if _, err := d.Wanted(); err != ErrClosed {
+		t.Errorf("Wanted gave %v", err)
 	}
 }
 

@@ -105,3 +105,22 @@ func TestLargeNestOfReturns(t *testing.T) {
 		t.Fatalf("got %d reversals", len(reversals))
 	}
 }
+
+// If each call went over the idle pages, or the busy page's digested saves, this would take minutes.
+func TestLargeMemoryDoesNotSlowAsking(t *testing.T) {
+	const idle, busy = 200_000, 200_000
+	c := newTally(t, idle+busy)
+	for r := 1; r <= idle+busy; r++ {
+		c.push(line(min(r, idle+1), r, r-1, 1, r), start)
+	}
+	c.finish(start)
+	c.push(line(idle+1, 900_001, 900_000, 1, 1), start)
+
+	began := time.Now()
+	for calls := range 200_000 {
+		checkWanted(t, c.d, Wanted{fmt.Sprint("Article number ", idle+1), 900_000})
+		if time.Since(began) > 20*time.Second {
+			t.Fatalf("only %d calls were made in 20 seconds", calls)
+		}
+	}
+}
