@@ -256,8 +256,8 @@ export fn Digester.next_quiet(edit self, now: Moment) -> Digest? {
   }
 
   claim if result is some(digest) {
-    saves = (old @pages)[digest.page].saves
-    is_faithful(digest, order.repair(saves), saves)
+    page = (old @pages)[digest.page]
+    is_faithful(digest, order.repair(page.saves), page.saves) and page.wants_just(digest.missing)
   }
 
   claim if result is some(digest) { (old self).is_next(digest.page) }
@@ -281,8 +281,8 @@ export fn Digester.next_waiting(edit self, now: Moment) -> Digest? {
   }
 
   claim if result is some(digest) {
-    saves = (old @pages)[digest.page].saves
-    is_faithful(digest, order.repair(saves), saves)
+    page = (old @pages)[digest.page]
+    is_faithful(digest, order.repair(page.saves), page.saves) and page.wants_just(digest.missing)
   }
 
   claim if result is some(digest) { (old self).is_next(digest.page) }

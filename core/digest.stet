@@ -13,6 +13,7 @@ pub data Digest {
   runs: List<Run>,            // Oldest first. Each of the episode's revisions is in one of them.
   reversals: List<Reversal>,  // Those that the episode's saves made, oldest first.
   disputes: List<Dispute>,    // Those that the episode's reversals began or carried on.
+  missing: List<Revision>,    // The unknown parents of the episode's saves, lowest first.
 }
 
 // How many times the digest lists a revision.
@@ -21,8 +22,13 @@ pub spec fn Digest.count_of(self, revision: Revision) -> Int {
 }
 
 // Digests the revisions in `episode`. The page's other saves are only there to be compared with.
-pub fn summarize(page: Str, saves: Map<Revision, Save>, episode: Set<Revision>) -> Digest {
-  claim result.page == page
+pub fn summarize(
+  page: Str,
+  saves: Map<Revision, Save>,
+  episode: Set<Revision>,
+  take missing: List<Revision>,
+) -> Digest {
+  claim result.page == page and result.missing == missing
   claim every revision: Revision {
     result.count_of(revision) == Int(saves.has(revision) and episode.has(revision))
   }
@@ -38,6 +44,7 @@ pub fn summarize(page: Str, saves: Map<Revision, Save>, episode: Set<Revision>) 
     runs: runs.fold(new_revisions, saves, undone, history.first()),
     reversals: reversals.filter(reversal => episode.has(reversal.revision)),
     disputes: disputes.find(reversals, episode),
+    missing,
   }
 
   prove every revision in history { (made.count_of(revision) > 0) == episode.has(revision) }

@@ -82,6 +82,7 @@ pub fn Page.add(edit self, revision: Revision, take save: Save, now: Moment) -> 
 pub fn Page.end_episode(edit self, title: Str, now: Moment) -> Digest {
   claim result.page == title and @active_at is none
   claim digest.is_faithful(result, order.repair(old @saves), old @saves)
+  claim (old self).wants_just(result.missing)
   claim every revision: Revision {
     if (old self).status(revision) is :waiting(save) {
       result.count_of(revision) == 1 and @status(revision) == :digested(save, now)
@@ -90,6 +91,7 @@ pub fn Page.end_episode(edit self, title: Str, now: Moment) -> Digest {
     }
   }
 
+  missing = @list_wanted()
   episode = Set.of(@saves.keys().filter(revision => not @digested_at.has(revision)))
   prove every revision: Revision { episode.has(revision) == (@status(revision) is :waiting(_)) }
   for revision in episode {
@@ -103,7 +105,7 @@ pub fn Page.end_episode(edit self, title: Str, now: Moment) -> Digest {
 
   @active_at = none
   @wanted = Set()
-  digest.summarize(title, @saves, episode)
+  digest.summarize(title, @saves, episode, missing)
 }
 
 // Says that the status is as it was, unless a save was forgotten more than `memory` after its

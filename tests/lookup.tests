@@ -43,3 +43,10 @@ test "the parent of a digested save is no longer wanted" {
   push_all(edit digester, ["Tea 6 5 Bo 2 b"], at: 11)
   expect wanted_by(digester) == []
 }
+
+test "a digest doesn't wait for what's wanted, and lists it as missing" {
+  var digester = digester_with(["Tea 7 5 Ann 1 a", "Tea 8 5 Bo 2 b", "Tea 4 3 Cy 3 c"])
+  expect digester.next_quiet(minute(10))?.missing == [3, 5]
+  push_all(edit digester, ["Tea 9 8 Bo 4 d"], at: 11)
+  expect digester.next_quiet(minute(21))?.missing == []
+}

@@ -3,6 +3,7 @@
 import random
 import /core/digest { Digest }
 import /core/disputes { Dispute, Reversal }
+import /core/feed { Revision }
 import /core/page { Arrival }
 import /core/runs { Run, Undo }
 import /digester { Digester, Wanted }
@@ -144,6 +145,15 @@ fn disputes_of(reversals: [Reversal], episode: [Int]) -> List<Dispute> {
   disputes
 }
 
+fn missing_of(saves: [Edit], episode: [Int]) -> List<Revision> {
+  var missing = List<Revision>()
+  for save in saves.filter(each => episode.has(each.revision)) {
+    if save.parent != 0 and parent_of(save, saves) is none { missing.push_unique(save.parent) }
+  }
+
+  missing.sorted()
+}
+
 fn digest_of(saves: [Edit], episode: [Int]) -> Digest {
   reversals = reversals_of(saves)
   Digest {
@@ -151,6 +161,7 @@ fn digest_of(saves: [Edit], episode: [Int]) -> Digest {
     runs: runs_of(saves, episode),
     reversals: reversals.filter(each => episode.has(each.revision)),
     disputes: disputes_of(reversals, episode),
+    missing: missing_of(saves, episode),
   }
 }
 
@@ -179,14 +190,10 @@ fn Model.active(self) -> List<(Moment, Text)> {
   pages.filter_map(page => (try @active_at(page), page)).sorted()
 }
 
-fn Model.wanted_on(self, page: Str) -> List<Int> {
+fn Model.wanted_on(self, page: Str) -> List<Revision> {
   known = @seen.filter(each => each.save.page == page)
-  var parents = List<Int>()
-  for child in known.filter(each => each.digested is none) {
-    parents.push_unique(child.save.parent)
-  }
-
-  parents.filter(parent => parent != 0 and known.all(each => each.save.revision != parent)).sorted()
+  waiting = known.filter(each => each.digested is none)
+  missing_of(known.map(each => each.save), waiting.map(each => each.save.revision))
 }
 
 fn Model.wanted(self) -> List<Wanted> {

@@ -17,6 +17,7 @@ type Digest struct {
 	Runs      []Run      // Each of the episode's revisions is in one of them.
 	Reversals []Reversal // Those that the episode's saves made.
 	Disputes  []Dispute  // Those that the episode's reversals began or carried on.
+	Missing   []int64    // The revisions that were still wanted, lowest first. The verdicts were made without them.
 }
 
 // A Run is consecutive saves by one editor, which all survived or were all undone together.
@@ -52,13 +53,14 @@ func goDigest(d *C.digester_Digest) Digest {
 		Runs:      goSlice(&d.runs.data, d.runs.size, goRun),
 		Reversals: goSlice(&d.reversals.data, d.reversals.size, goReversal),
 		Disputes:  goSlice(&d.disputes.data, d.disputes.size, goDispute),
+		Missing:   goSlice(&d.missing.data, d.missing.size, goRevision),
 	}
 }
 
 func goRun(r *C.digester_Run) Run {
 	run := Run{
 		Editor:    goString(&r.editor),
-		Revisions: goSlice(&r.revisions.data, r.revisions.size, func(n *C.int64_t) int64 { return int64(*n) }),
+		Revisions: goSlice(&r.revisions.data, r.revisions.size, goRevision),
 		Size:      int64(r.size),
 		AfterGap:  bool(r.is_after_gap),
 	}
@@ -84,6 +86,8 @@ func goReversal(r *C.digester_Reversal) Reversal {
 func goDispute(d *C.digester_Dispute) Dispute {
 	return Dispute{First: goString(&d.first), Second: goString(&d.second), Reversals: int(d.reversals)}
 }
+
+func goRevision(n *C.int64_t) int64 { return int64(*n) }
 
 func goString(text *C.digester_Text) string {
 	return strings.Clone(unsafe.String((*byte)(unsafe.Pointer(text.data)), text.size))

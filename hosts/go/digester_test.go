@@ -66,6 +66,7 @@ func TestEveryFieldReachesGo(t *testing.T) {
 			{Revision: 17, Editor: "bo", BackTo: 14, Reversed: []string{"zoë"}},
 		},
 		Disputes: []Dispute{{First: "bo", Second: "zoë", Reversals: 3}},
+		Missing:  []int64{10, 16},
 	}}
 	got, err := d.Poll(start.Add(time.Minute))
 	d.Close() // The digests have to outlive the library's memory.
