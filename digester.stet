@@ -31,7 +31,7 @@ pub type Digester {
   claim is_heap(@digested.items(), is_earlier)
   claim every title: Text {
     every revision: Revision {
-      if @status(title, revision) is :digested(_, at) {
+      if @status(title, revision).digest_time() is some(at) {
         @digested.items().has((at, title)) or @is_overdue(title, at)
       }
     }
@@ -92,8 +92,25 @@ spec fn is_pushed(
   }
 }
 
+// Says that the caller was told what became of the line, and that if it was taken, its revision is
+// now background. Nothing else has changed, so no digest is moved and nothing has expired.
+spec fn is_supplied(line: Line, arrival: Arrival, before: Digester, after: Digester) -> Bool {
+  expected: Arrival = match before.pages.get(line.page) {
+    some(page) => page.arrival_of_supplied(line.revision, line.save)
+    none => :unneeded
+  }
+
+  arrival == expected and every title: Text {
+    after.active_at(title) == before.active_at(title) and every revision: Revision {
+      is_new = arrival is :taken and title == line.page and revision == line.revision
+      after.status(title, revision)
+        == if is_new { :background(line.save, none) } else { before.status(title, revision) }
+    }
+  }
+}
+
 // Says that the digest lists each waiting revision of its page once, and no other, and that just
-// those went from waiting to digested.
+// those went from waiting to digested. The page's new background saves take the digest's time.
 spec fn is_digested(digest: Digest, before: Digester, after: Digester, now: Moment) -> Bool {
   every revision: Revision {
     digest.count_of(revision) == Int(before.status(digest.page, revision) is :waiting(_))
@@ -102,11 +119,7 @@ spec fn is_digested(digest: Digest, before: Digester, after: Digester, now: Mome
         after.active_at(title)
             == (if title == digest.page { none } else { before.active_at(title) })
           and after.status(title, revision)
-            == if title == digest.page and was is :waiting(save) {
-              :digested(save, now)
-            } else {
-              was
-            }
+            == if title == digest.page { was.after_digest(now) } else { was }
       }
   }
 }
@@ -139,11 +152,14 @@ export fn Digester.push(edit self, bytes: [u8], now: Moment) -> Arrival fails Ba
     if (old self).active_at(title) is some(was) { @active_at(title) is some(at) and at >= was }
   }
 
-  // A page loses nothing that its waiting saves may have gone back to.
+  // A page loses nothing that its waiting saves may have gone back to, though a pushed save
+  // replaces a background one.
   claim every title: Text {
     every revision: Revision {
       was = (old self).status(title, revision)
-      was is :unknown or (old self).active_at(title) is none or @status(title, revision) == was
+      status = @status(title, revision)
+      is_replaced = was is :background(_, _) and status is :waiting(_)
+      was is :unknown or (old self).active_at(title) is none or status == was or is_replaced
     }
   }
 
@@ -159,8 +175,8 @@ export fn Digester.push(edit self, bytes: [u8], now: Moment) -> Arrival fails Ba
 
   // Only a new save makes old ones expire, so an outage alone forgets nothing. They expire before
   // it's added, or the only page in a feed would never forget any.
-  is_known = @pages.get(line.page) is some(page) and page.saves.has(line.revision)
-  if not is_known { @forget(now) }
+  is_replay = @pages.get(line.page) is some(page) and page.was_pushed(line.revision)
+  if not is_replay { @forget(now) }
   @add(line, now)
 }
 
@@ -245,6 +261,31 @@ export fn Digester.wanted(self) -> List<Wanted> {
   }
 
   wanted
+}
+
+// Takes a line that the caller looked up, which digests compare with but put in no run. Only a
+// line that's taken changes anything.
+export fn Digester.supply(edit self, bytes: [u8]) -> Arrival fails BadLine {
+  claim if feed.parse(bytes) returns line {
+    succeeds and is_supplied(line, result, old self, self)
+  } else {
+    fails and identical(self, old self)
+  }
+
+  // Supplying adds no revision to a digest, takes none out, and overwrites nothing that's known.
+  claim every title: Text {
+    every revision: Revision {
+      was = (old self).status(title, revision)
+      status = @status(title, revision)
+      if was is :unknown { status is :unknown | :background(_, _) } else { status == was }
+    }
+  }
+
+  claim terminates
+
+  Line { page: title, revision, save } = feed.parse(bytes)
+  edit page = @pages.get(title) else return :unneeded
+  page.supply(revision, save)
 }
 
 // Digests the page that has been quiet for longest, or returns none if no page is quiet.

@@ -1,31 +1,59 @@
-// Keeps one page's saves, and which of them have been digested.
+// Keeps one page's saves, and which of them have been digested or were only supplied.
 
 import ./digest { Digest }
 import ./feed { Revision, Save }
 import ./order
 
-// The claims follow each revision through these.
-pub type Status = unknown | waiting(Save) | digested(Save, Moment)
+// The claims follow each revision through these. A background save was only supplied, and takes
+// the time of its page's next digest, so that it expires with that digest's saves.
+pub type Status = unknown | waiting(Save) | digested(Save, Moment) | background(Save, Moment?)
+
+// The time from which a save's `memory` is counted.
+pub spec fn Status.digest_time(self) -> Moment? {
+  match self {
+    :unknown | :waiting(_) => none
+    :digested(_, at) => at
+    :background(_, at) => at
+  }
+}
 
 // `conflicting` is a replay whose other fields differ from the first line's, which stands.
-pub type Arrival = accepted | replayed | conflicting
+// Only a pushed line is `accepted`, and only a supplied one is `taken` or `unneeded`.
+pub type Arrival = accepted | replayed | conflicting | taken | unneeded
 
 pub type Page {
   pub readonly saves: Map<Revision, Save>,
+  pub readonly background: Set<Revision>,
   digested_at: Map<Revision, Moment>,
   pub readonly active_at: Moment?,  // The latest time of any waiting save, if there is one.
-  wanted: Set<Revision>,            // This is kept so that asking doesn't go over all of the saves.
+
+  // These are kept so that asking and supplying don't go over all of the saves.
+  wanted: Set<Revision>,
+  highest_waiting: Revision?,
 }
+  claim every revision in @background { @saves.has(revision) }
   claim every revision, _ in @digested_at { @saves.has(revision) }
   claim (@active_at is none) == every revision, _ in @saves { @digested_at.has(revision) }
   claim every revision: Revision { @wanted.has(revision) == @is_wanted(revision) }
+  claim (@highest_waiting is none) == (@active_at is none)
+  claim if @highest_waiting is some(highest) {
+    @status(highest) is :waiting(_) and not @has_waiting_above(highest)
+  }
 
 pub fn Page.new() -> Page {
-  Page { saves: Map(), digested_at: Map(), active_at: none, wanted: Set() }
+  Page {
+    saves: Map(),
+    background: Set(),
+    digested_at: Map(),
+    active_at: none,
+    wanted: Set(),
+    highest_waiting: none,
+  }
 }
 
 pub spec fn Page.status(self, revision: Revision) -> Status {
   save = @saves.get(revision) else return :unknown
+  if @background.has(revision) { return :background(save, @digested_at.get(revision)) }
   if @digested_at.get(revision) is some(at) { :digested(save, at) } else { :waiting(save) }
 }
 
@@ -33,6 +61,10 @@ pub spec fn Page.status(self, revision: Revision) -> Status {
 pub spec fn Page.is_wanted(self, revision: Revision) -> Bool {
   @status(revision) is :unknown
     and any child, save in @saves { @status(child) is :waiting(_) and save.parent == revision }
+}
+
+spec fn Page.has_waiting_above(self, revision: Revision) -> Bool {
+  any higher, _ in @saves { higher > revision and @status(higher) is :waiting(_) }
 }
 
 // Says that `revisions` has just the wanted ones, once each and lowest first.
@@ -47,10 +79,14 @@ pub fn Page.list_wanted(self) -> List<Revision> {
   @wanted.keys().sorted()
 }
 
-// What becomes of a line, given the status that its revision had.
+pub fn Page.was_pushed(self, revision: Revision) -> Bool {
+  @saves.has(revision) and not @background.has(revision)
+}
+
+// What becomes of a pushed line, given the status that its revision had.
 pub spec fn arrival_of(save: Save, was: Status) -> Arrival {
   match was {
-    :unknown => :accepted
+    :unknown | :background(_, _) => :accepted
     :waiting(first) | :digested(first, _) => if save == first { :replayed } else { :conflicting }
   }
 }
@@ -67,7 +103,10 @@ pub fn Page.add(edit self, revision: Revision, take save: Save, now: Moment) -> 
     other == revision or @status(other) == (old self).status(other)
   }
 
-  if @saves.get(revision) is some(first) {
+  if @background.has(revision) {
+    @background.swap_remove(revision)
+    @digested_at.swap_remove(revision)
+  } else if @saves.get(revision) is some(first) {
     return if first == save { :replayed } else { :conflicting }
   }
 
@@ -75,7 +114,56 @@ pub fn Page.add(edit self, revision: Revision, take save: Save, now: Moment) -> 
   @wanted.swap_remove(revision)  // This comes second, since a save may be its own parent.
   @saves[revision] = save
   @active_at = max(now, @active_at else now)
+  @highest_waiting = max(revision, @highest_waiting else revision)
   :accepted
+}
+
+// What becomes of a supplied line.
+pub spec fn Page.arrival_of_supplied(self, revision: Revision, save: Save) -> Arrival {
+  match @status(revision) {
+    :unknown => if @is_wanted(revision) or @has_waiting_above(revision) {
+      :taken
+    } else {
+      :unneeded
+    }
+    :waiting(first) | :digested(first, _) | :background(first, _) => if save == first {
+      :replayed
+    } else {
+      :conflicting
+    }
+  }
+}
+
+pub fn Page.supply(edit self, revision: Revision, take save: Save) -> Arrival {
+  claim result == (old self).arrival_of_supplied(revision, save)
+  claim if result is :taken {
+    @status(revision) == :background(save, none) and @active_at == old @active_at
+  } else {
+    identical(self, old self)
+  }
+
+  claim every other: Revision {
+    other == revision or @status(other) == (old self).status(other)
+  }
+
+  if @saves.get(revision) is some(first) {
+    return if first == save { :replayed } else { :conflicting }
+  }
+
+  is_earlier = @highest_waiting is some(highest) and revision < highest
+  if not (is_earlier or @wanted.has(revision)) { return :unneeded }
+  @wanted.swap_remove(revision)
+  @saves[revision] = save
+  @background.add(revision)
+  :taken
+}
+
+pub spec fn Status.after_digest(self, now: Moment) -> Status {
+  match self {
+    :waiting(save) => :digested(save, now)
+    :background(save, none) => :background(save, now)
+    else => self
+  }
 }
 
 // Digests the saves that are waiting.
@@ -84,19 +172,18 @@ pub fn Page.end_episode(edit self, title: Str, now: Moment) -> Digest {
   claim digest.is_faithful(result, order.repair(old @saves), old @saves)
   claim (old self).wants_just(result.missing)
   claim every revision: Revision {
-    if (old self).status(revision) is :waiting(save) {
-      result.count_of(revision) == 1 and @status(revision) == :digested(save, now)
-    } else {
-      result.count_of(revision) == 0 and @status(revision) == (old self).status(revision)
-    }
+    was = (old self).status(revision)
+    result.count_of(revision) == Int(was is :waiting(_))
+      and @status(revision) == was.after_digest(now)
   }
 
   missing = @list_wanted()
-  episode = Set.of(@saves.keys().filter(revision => not @digested_at.has(revision)))
+  arrivals = @saves.keys().filter(revision => not @digested_at.has(revision))
+  episode = Set.of(arrivals.filter(revision => not @background.has(revision)))
   prove every revision: Revision { episode.has(revision) == (@status(revision) is :waiting(_)) }
-  for revision in episode {
+  for done, revision in arrivals {
     invariant every each: Revision {
-      is_done = episode.has(each) and not _rest.has(each)
+      is_done = arrivals[..done].has(each)
       @digested_at.get(each) == if is_done { now } else { (old @digested_at).get(each) }
     }
 
@@ -105,17 +192,18 @@ pub fn Page.end_episode(edit self, title: Str, now: Moment) -> Digest {
 
   @active_at = none
   @wanted = Set()
+  @highest_waiting = none
   digest.summarize(title, @saves, episode, missing)
 }
 
 // Says that the status is as it was, unless a save was forgotten more than `memory` after its
 // digest.
 pub spec fn is_kept_or_expired(was: Status, status: Status, now: Moment, memory: Duration) -> Bool {
-  status == was or (status is :unknown and was is :digested(_, at) and now - at > memory)
+  status == was or (status is :unknown and is_expired(was, now, memory))
 }
 
 pub spec fn is_expired(status: Status, now: Moment, memory: Duration) -> Bool {
-  status is :digested(_, at) and now - at > memory
+  status.digest_time() is some(at) and now - at > memory
 }
 
 // Forgets the saves that were digested more than `memory` ago.
@@ -130,5 +218,6 @@ pub fn Page.forget(edit self, now: Moment, memory: Duration) {
   claim every revision: Revision { not is_expired(@status(revision), now, memory) }
 
   @saves.retain((revision, _) => not (@digested_at.get(revision) is some(at) and now - at > memory))
+  @background.retain(revision => @saves.has(revision))
   @digested_at.retain((revision, _) => @saves.has(revision))
 }

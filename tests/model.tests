@@ -13,7 +13,13 @@ const memory = 40m
 const pages: List<Text> = ["Milk", "Tea"]
 
 data Edit { page: Text, revision: Int, parent: Int, editor: Text, size: Int, content: Int }
-data Seen { save: Edit, arrived: Moment, digested: Moment? }
+
+// `pushed` is none for a save that was only supplied. `digested` is its page's next digest.
+data Seen { save: Edit, pushed: Moment?, digested: Moment? }
+
+fn Seen.is_waiting(self) -> Bool { @pushed is not none and @digested is none }
+
+fn Edit.key(self) -> (Text, Int) { (@page, @revision) }
 
 fn Edit.line(self) -> Text {
   "{@page}\t{@revision}\t{@parent}\t{@editor}\t{@size}\t{@content}"
@@ -167,22 +173,33 @@ fn digest_of(saves: [Edit], episode: [Int]) -> Digest {
 
 type Model { seen: List<Seen> = [] }  // In the order of their arrival.
 
-fn Model.push(edit self, save: Edit, now: Moment) -> Arrival {
-  for each in @seen {
-    if each.save == save { return :replayed }
-    if each.save.page == save.page and each.save.revision == save.revision { return :conflicting }
-  }
+fn Model.answer_if_known(self, save: Edit) -> Arrival? {
+  known = try @seen.first_where(each => each.save.key() == save.key())
+  if known.save == save { :replayed } else { :conflicting }
+}
 
+fn Model.push(edit self, save: Edit, now: Moment) -> Arrival {
+  @seen.retain(each => each.pushed is not none or each.save.key() != save.key())
+  if @answer_if_known(save) is some(answer) { return answer }
   active = pages.filter(page => @active_at(page) is not none)
   @seen.retain(each => active.has(each.save.page) or now - (each.digested else now) <= memory)
-  @seen.push(Seen { save, arrived: now, digested: none })
+  @seen.push(Seen { save, pushed: now, digested: none })
   :accepted
+}
+
+fn Model.supply(edit self, save: Edit) -> Arrival {
+  if @answer_if_known(save) is some(answer) { return answer }
+  waiting = @seen.filter(each => each.save.page == save.page and each.is_waiting())
+  is_wanted = waiting.any(each => each.save.parent == save.revision)
+  if not is_wanted and waiting.all(each => each.save.revision < save.revision) { return :unneeded }
+  @seen.push(Seen { save, pushed: none, digested: none })
+  :taken
 }
 
 fn Model.active_at(self, page: Str) -> Moment? {
   @seen
-    .filter(each => each.save.page == page and each.digested is none)
-    .map(each => each.arrived)
+    .filter(each => each.save.page == page and each.is_waiting())
+    .filter_map(each => each.pushed)
     .max()
 }
 
@@ -192,7 +209,7 @@ fn Model.active(self) -> List<(Moment, Text)> {
 
 fn Model.wanted_on(self, page: Str) -> List<Revision> {
   known = @seen.filter(each => each.save.page == page)
-  waiting = known.filter(each => each.digested is none)
+  waiting = known.filter(each => each.is_waiting())
   missing_of(known.map(each => each.save), waiting.map(each => each.save.revision))
 }
 
@@ -202,7 +219,7 @@ fn Model.wanted(self) -> List<Wanted> {
 
 fn Model.digest(edit self, page: Str, now: Moment) -> Digest {
   known = @seen.filter(each => each.save.page == page)
-  waiting = known.filter(each => each.digested is none)
+  waiting = known.filter(each => each.is_waiting())
   for edit each in @seen {
     if each.save.page == page and each.digested is none { each.digested = now }
   }
@@ -260,7 +277,18 @@ fn made_up_history(
 // Tangled links have loops, and saves that create the page again.
 type Links = straight | forked | tangled
 
-fn compare_on_feed(seed: u64, links: Links, is_renumbered: Bool) {
+// Usually gives the save as it is, but now and then with one field changed.
+fn garble(edit rng: random.Rng, save: Edit, links: Links) -> Edit {
+  match rng.below(60) {
+    0 => Edit { ..save, editor: "dee" }
+    1 => Edit { ..save, size: save.size + 1 }
+    2 => Edit { ..save, content: save.content + 1 }
+    3 if links is not :straight => Edit { ..save, parent: save.parent + 1 }
+    else => save
+  }
+}
+
+fn compare_on_feed(seed: u64, links: Links, is_renumbered: Bool, is_supplied: Bool = false) {
   var rng = random.new(seed)
   milk = made_up_history(edit rng, pages[0], links, is_renumbered)
   tea = made_up_history(edit rng, pages[1], links, is_renumbered)
@@ -271,15 +299,16 @@ fn compare_on_feed(seed: u64, links: Links, is_renumbered: Bool) {
     // Each line is drawn from the last few, so some come late, some twice and some never.
     for _ in 0..2 {
       drawn = feed.get(position - rng.below(6)) else continue
-      save = match rng.below(60) {
-        0 => Edit { ..drawn, editor: "dee" }
-        1 => Edit { ..drawn, size: drawn.size + 1 }
-        2 => Edit { ..drawn, content: drawn.content + 1 }
-        3 if links is not :straight => Edit { ..drawn, parent: drawn.parent + 1 }
-        else => drawn
-      }
-
+      save = garble(edit rng, drawn, links)
       expect digester.push(save.line(), now) == model.push(save, now)
+      expect digester.wanted() == model.wanted()
+    }
+
+    // A supplied line may be long forgotten, or ahead of the feed.
+    while is_supplied and rng.below(3) > 0 {
+      drawn = feed.get(position + 2 - rng.below([8, 30][rng.below(2)])) else continue
+      save = garble(edit rng, drawn, links)
+      expect digester.supply(save.line()) == model.supply(save)
       expect digester.wanted() == model.wanted()
     }
 
@@ -311,6 +340,10 @@ test "so is one with forks" (seed: u64, is_renumbered: Bool) {
 
 test "so is one with loops" (seed: u64, is_renumbered: Bool) {
   compare_on_feed(seed, :tangled, is_renumbered)
+}
+
+test "so is any of those, with lines supplied" (seed: u64, links: Links, is_renumbered: Bool) {
+  compare_on_feed(seed, links, is_renumbered, is_supplied: true)
 }
 
 test "the model finds the true order of a straight history" (seed: u64) {
