@@ -41,18 +41,24 @@ var (
 type Arrival int
 
 const (
-	// Accepted means that the revision is new, and will be in its page's next digest.
+	// Accepted means that a pushed revision is new, and will be in its page's next digest.
 	Accepted Arrival = iota + 1
 	// Replayed means that the same line came before.
 	Replayed
 	// Conflicting means that the revision came before with other fields. The first line stands.
 	Conflicting
+	// Taken means that a supplied revision is now a background save.
+	Taken
+	// Unneeded means that a supplied revision isn't wanted, and no higher one is waiting on its page.
+	Unneeded
 )
 
 var arrivals = [...]Arrival{
 	C.digester_Arrival_accepted:    Accepted,
 	C.digester_Arrival_replayed:    Replayed,
 	C.digester_Arrival_conflicting: Conflicting,
+	C.digester_Arrival_taken:       Taken,
+	C.digester_Arrival_unneeded:    Unneeded,
 }
 
 // A Digester follows one feed. Any number of goroutines may use it at once.
@@ -89,7 +95,7 @@ func New(quiet, memory time.Duration) (*Digester, error) {
 }
 
 // Push takes one line, which arrived at now. It has a page, revision, parent revision, editor, size
-// and fingerprint, with tabs between them.
+// and fingerprint, with tabs between them. A revision that was only supplied is still new.
 func (d *Digester) Push(line string, now time.Time) (Arrival, error) {
 	d.mutex.Lock()
 	defer d.mutex.Unlock()
@@ -101,11 +107,30 @@ func (d *Digester) Push(line string, now time.Time) (Arrival, error) {
 		return 0, err
 	}
 
+	return send(line, func(bytes C.digester_Bytes, result *C.digester_ArrivalOrBadLine) C.digester_TryStatus {
+		return C.digester_try_Digester_push(&d.state.heap, &d.state.handle, bytes, at, result)
+	})
+}
+
+// Supply takes a line that the caller looked up, in the form that Push takes. If it's Taken, it becomes
+// a background save, which digests compare with but put in no run. Otherwise nothing changes.
+func (d *Digester) Supply(line string) (Arrival, error) {
+	d.mutex.Lock()
+	defer d.mutex.Unlock()
+	if d.state == nil {
+		return 0, ErrClosed
+	}
+
+	return send(line, func(bytes C.digester_Bytes, result *C.digester_ArrivalOrBadLine) C.digester_TryStatus {
+		return C.digester_try_Digester_supply(&d.state.heap, &d.state.handle, bytes, result)
+	})
+}
+
+// send passes a line to the library, and says what became of it.
+func send(line string, try func(C.digester_Bytes, *C.digester_ArrivalOrBadLine) C.digester_TryStatus) (Arrival, error) {
 	bytes := C.digester_Bytes{data: (*C.uint8_t)(unsafe.StringData(line)), size: C.size_t(len(line))}
 	var result C.digester_ArrivalOrBadLine
-	err = call(func() C.digester_TryStatus {
-		return C.digester_try_Digester_push(&d.state.heap, &d.state.handle, bytes, at, &result)
-	})
+	err := call(func() C.digester_TryStatus { return try(bytes, &result) })
 	if err != nil {
 		return 0, err
 	}

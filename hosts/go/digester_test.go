@@ -147,7 +147,8 @@ func TestRunningOutOfMemoryIsAnErrorFromThenOn(t *testing.T) {
 	_, pollErr := d.Poll(start)
 	_, flushErr := d.Flush(start)
 	_, wantedErr := d.Wanted()
-	for i, err := range []error{hugeErr, pushErr, pollErr, flushErr, wantedErr} {
+	_, supplyErr := d.Supply("Tea\t3\t2\tann\t5\tc")
+	for i, err := range []error{hugeErr, pushErr, pollErr, flushErr, wantedErr, supplyErr} {
 		if err == nil || !strings.HasPrefix(err.Error(), "the digester has stopped: ") {
 			t.Errorf("call %d gave %v", i, err)
 		}
@@ -194,6 +195,9 @@ func TestMisuseIsAnError(t *testing.T) {
 	}
 	if _, err := d.Wanted(); err != ErrClosed {
 		t.Errorf("Wanted gave %v", err)
+	}
+	if _, err := d.Supply("Tea\t1\t0\tann\t5\ta"); err != ErrClosed {
+		t.Errorf("Supply gave %v", err)
 	}
 }
 

@@ -124,3 +124,25 @@ func TestLargeMemoryDoesNotSlowAsking(t *testing.T) {
 		}
 	}
 }
+
+// The later half is pushed, and the earlier half supplied.
+func TestLargeEditWarThatIsHalfBackground(t *testing.T) {
+	const revisions = 300_000
+	d := open(t, time.Minute)
+	for r := revisions/2 + 1; r <= revisions; r++ {
+		if _, err := d.Push(line(1, r, r-1, r%2, r%2), start); err != nil {
+			t.Fatal(err)
+		}
+	}
+	for r := 1; r <= revisions/2; r++ {
+		supply(t, d, line(1, r, r-1, r%2, r%2), Taken)
+		supply(t, d, line(1, revisions+r, revisions+r-1, 0, 0), Unneeded)
+	}
+	digests, err := d.Flush(start)
+	if err != nil || len(digests[0].Runs) != revisions/2 {
+		t.Fatalf("got %v, or the wrong runs", err)
+	}
+	if disputes := digests[0].Disputes; len(disputes) != 1 || disputes[0].Reversals != revisions-2 {
+		t.Fatalf("got %v", disputes)
+	}
+}

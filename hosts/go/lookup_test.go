@@ -1,11 +1,15 @@
 package digester
 
 import (
+	"errors"
 	"fmt"
 	"math"
+	"math/rand"
 	"slices"
 	"strings"
+	"sync"
 	"testing"
+	"time"
 )
 
 func checkWanted(t *testing.T, d *Digester, want ...Wanted) {
@@ -31,5 +35,108 @@ func TestAskingAgainAndAgainFitsInBoundedMemory(t *testing.T) {
 	push(t, d, title+" 2 1 ann 5 a", Accepted)
 	for range 20_000 {
 		checkWanted(t, d, Wanted{title, 1})
+	}
+}
+
+func supply(t *testing.T, d *Digester, line string, want Arrival) {
+	t.Helper()
+	if got, err := d.Supply(line); got != want || err != nil {
+		t.Fatalf("%q gave %v and %v, not %v", line, got, err, want)
+	}
+}
+
+func TestEachAnswerToASupplyReachesGo(t *testing.T) {
+	d := open(t, time.Minute)
+	push(t, d, "Tea 105 104 Bo 5200 a1", Accepted)
+	supply(t, d, "Tea\t104\t90\tVic\t12\tc3", Taken)
+	supply(t, d, "Tea\t104\t90\tVic\t12\tc3", Replayed)
+	supply(t, d, "Tea\t104\t90\tVic\t13\tc3", Conflicting)
+	supply(t, d, "Tea\t106\t105\tVic\t12\tc3", Unneeded)
+	if _, err := d.Supply("Tea\t80\t70\tCy\t5"); !errors.Is(err, ErrBadLine) {
+		t.Errorf("a bad line gave %v", err)
+	}
+	checkWanted(t, d)
+}
+
+// contents gives each digest's page and revisions, without its verdicts.
+func contents(digests []Digest, err error) string {
+	var pages []string
+	for _, digest := range digests {
+		var revisions []int64
+		for _, run := range digest.Runs {
+			revisions = append(revisions, run.Revisions...)
+		}
+		pages = append(pages, fmt.Sprint(digest.Page, revisions))
+	}
+	return fmt.Sprint(pages, err)
+}
+
+func TestSupplyingNeverChangesWhatIsDigestedOrWhen(t *testing.T) {
+	plain, supplied := open(t, 10*time.Minute), open(t, 10*time.Minute)
+	random, now, taken := rand.New(rand.NewSource(1)), start, 0
+	for i := range 20_000 {
+		now = now.Add(time.Duration(random.Intn(4)) * time.Minute)
+		r := 4 + i/4 + random.Intn(30)
+		text := line(r%3, r, r-3, r%2, random.Intn(3))
+		var got, want string
+		switch random.Intn(3) {
+		case 0:
+			got, want = fmt.Sprint(supplied.Push(text, now)), fmt.Sprint(plain.Push(text, now))
+		case 1:
+			got, want = contents(supplied.Poll(now)), contents(plain.Poll(now))
+		default:
+			if arrival, err := supplied.Supply(text); err != nil {
+				t.Fatal(err)
+			} else if arrival == Taken {
+				taken++
+			}
+		}
+		if got != want {
+			t.Fatalf("call %d gave %s, not %s", i, got, want)
+		}
+	}
+	if taken < 100 {
+		t.Fatalf("only %d lines were taken", taken)
+	}
+}
+
+// The feed runs backward, so each save's parent is supplied first. Every third one is never pushed.
+func TestGoroutinesThatSupplyGetJustThePushedRevisionsOnce(t *testing.T) {
+	const goroutines, revisions, pages = 4, 2000, 50
+	d := open(t, 0)
+	lineOf := func(r int) string { return line(r%pages, r, max(r-pages, 0), 1, r%4) }
+	var received [goroutines][]Digest
+	var group sync.WaitGroup
+	for g := range goroutines {
+		group.Add(1)
+		go func() {
+			defer group.Done()
+			for r := revisions; r >= 1; r-- {
+				if r%3 == 0 {
+					continue
+				}
+				_, pushErr := d.Push(lineOf(r), start)
+				wanted, wantedErr := d.Wanted()
+				for _, w := range wanted {
+					if _, err := d.Supply(lineOf(int(w.Revision))); err != nil {
+						t.Error(err)
+					}
+				}
+				digests, pollErr := d.Poll(start)
+				if err := errors.Join(pushErr, wantedErr, pollErr); err != nil {
+					t.Error(err)
+				}
+				received[g] = append(received[g], digests...)
+			}
+		}()
+	}
+	group.Wait()
+
+	c := tally{t, d, make([]int, revisions)}
+	c.count(slices.Concat(received[:]...), nil)
+	for r := 1; r <= revisions; r++ {
+		if want := min(r%3, 1); c.times[r-1] != want {
+			t.Fatalf("revision %d is in %d digests, not %d", r, c.times[r-1], want)
+		}
 	}
 }
