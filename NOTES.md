@@ -1,5 +1,8 @@
 # Notes
 
+## Open questions
+- **Does a background save on another branch split a run?** Say that Ann saves 1, and then 3 on top of it, and 2 is supplied. The ticket says that no run is merged across a background save, so we give [1] and [3]. It also says that one counts like a save from an earlier digest, which would leave [1 3].
+
 ## Rules that must always hold
 1. Every pushed revision appears in exactly one digest, even if a recent part of the feed is replayed, and whatever is supplied and whenever.
 2. An edit counts as undone only when an earlier fingerprint returns.

@@ -298,7 +298,8 @@ export fn Digester.next_quiet(edit self, now: Moment) -> Digest? {
 
   claim if result is some(digest) {
     page = (old @pages)[digest.page]
-    is_faithful(digest, order.repair(page.saves), page.saves) and page.wants_just(digest.missing)
+    is_faithful(digest, order.repair(page.saves), page.saves, page.background)
+      and page.wants_just(digest.missing)
   }
 
   claim if result is some(digest) { (old self).is_next(digest.page) }
@@ -323,7 +324,8 @@ export fn Digester.next_waiting(edit self, now: Moment) -> Digest? {
 
   claim if result is some(digest) {
     page = (old @pages)[digest.page]
-    is_faithful(digest, order.repair(page.saves), page.saves) and page.wants_just(digest.missing)
+    is_faithful(digest, order.repair(page.saves), page.saves, page.background)
+      and page.wants_just(digest.missing)
   }
 
   claim if result is some(digest) { (old self).is_next(digest.page) }

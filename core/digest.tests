@@ -3,7 +3,7 @@ import ./samples { runs_of, saves_of }
 // Digests the saves, of which the first `earlier` were in other episodes.
 fn digest_of(samples: [Str], earlier: Size = 0) -> Digest {
   saves = saves_of(samples)
-  summarize("Tea", saves, Set.of(saves.keys()[earlier..]), missing: [])
+  summarize("Tea", saves, Set.of(saves.keys()[earlier..]), background: Set(), missing: [])
 }
 
 test "consecutive saves by one editor are merged" {

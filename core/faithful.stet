@@ -4,9 +4,15 @@ part of digest
 
 // Says that the digest reports all that was merged, undone, reversed and disputed, and nothing
 // else.
-pub spec fn is_faithful(digest: Digest, history: [Revision], saves: Map<Revision, Save>) -> Bool {
+pub spec fn is_faithful(
+  digest: Digest,
+  history: [Revision],
+  saves: Map<Revision, Save>,
+  background: Set<Revision>,
+) -> Bool {
   order.is_repaired(history, saves)
     and has_true_runs(digest, history, saves)
+    and has_true_splits(digest, history, saves, background)
     and has_true_undos(digest, history, saves)
     and has_true_reversals(digest, history, saves)
     and has_true_disputes(digest, history, saves)
@@ -20,7 +26,44 @@ spec fn has_true_runs(digest: Digest, history: [Revision], saves: Map<Revision, 
   }
 
   has_true_sizes = every run in digest.runs { runs.is_measured(run, saves, history.first()) }
-  is_in_order and has_unbroken_runs and has_true_sizes and runs.are_fully_merged(digest.runs, saves)
+  is_in_order and has_unbroken_runs and has_true_sizes
+}
+
+spec fn has_true_splits(
+  digest: Digest,
+  history: [Revision],
+  saves: Map<Revision, Save>,
+  background: Set<Revision>,
+) -> Bool {
+  cut_off = Set.of(history.filter(revision => is_cut_off(revision, history, saves, background)))
+  runs.are_fully_merged(digest.runs, saves, cut_off)
+    and every run in digest.runs { runs.is_uncut(run.revisions, cut_off) }
+}
+
+// Says that a background save comes between the revision's parent and the revision.
+spec fn is_cut_off(
+  revision: Revision,
+  history: [Revision],
+  saves: Map<Revision, Save>,
+  background: Set<Revision>,
+) -> Bool {
+  any at, each in history {
+    each == revision
+      and saves.get(revision)?.parent is some(parent)
+      and precedes_background(parent, at, history, background)
+  }
+}
+
+// Says that a background save comes after the revision, and before the position `end`.
+spec fn precedes_background(
+  revision: Revision,
+  end: Int,
+  history: [Revision],
+  background: Set<Revision>,
+) -> Bool {
+  any at, each in history {
+    at < end and background.has(each) and history[..at].has(revision)
+  }
 }
 
 spec fn has_true_undos(digest: Digest, history: [Revision], saves: Map<Revision, Save>) -> Bool {

@@ -169,7 +169,7 @@ pub spec fn Status.after_digest(self, now: Moment) -> Status {
 // Digests the saves that are waiting.
 pub fn Page.end_episode(edit self, title: Str, now: Moment) -> Digest {
   claim result.page == title and @active_at is none
-  claim digest.is_faithful(result, order.repair(old @saves), old @saves)
+  claim digest.is_faithful(result, order.repair(old @saves), old @saves, old @background)
   claim (old self).wants_just(result.missing)
   claim every revision: Revision {
     was = (old self).status(revision)
@@ -193,7 +193,7 @@ pub fn Page.end_episode(edit self, title: Str, now: Moment) -> Digest {
   @active_at = none
   @wanted = Set()
   @highest_waiting = none
-  digest.summarize(title, @saves, episode, missing)
+  digest.summarize(title, @saves, episode, @background, missing)
 }
 
 // Says that the status is as it was, unless a save was forgotten more than `memory` after its

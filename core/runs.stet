@@ -40,23 +40,40 @@ spec fn size_before_save(revision: Revision, saves: Map<Revision, Save>) -> Byte
   saves.get(parent)?.size
 }
 
-// Says that no run could have been merged with the one before it.
-pub spec fn are_fully_merged(runs: [Run], saves: Map<Revision, Save>) -> Bool {
-  every at in 1..runs.size { not could_merge(runs[at - 1], runs[at], saves) }
+// Says that a save that's cut off from its parent only ever starts a run.
+pub spec fn is_uncut(revisions: [Revision], cut_off: Set<Revision>) -> Bool {
+  every at in 1..revisions.size { not cut_off.has(revisions[at]) }
 }
 
-spec fn could_merge(run: Run, next: Run, saves: Map<Revision, Save>) -> Bool {
+// Says that no run could have been merged with the one before it.
+pub spec fn are_fully_merged(
+  runs: [Run],
+  saves: Map<Revision, Save>,
+  cut_off: Set<Revision>,
+) -> Bool {
+  every at in 1..runs.size { not could_merge(runs[at - 1], runs[at], saves, cut_off) }
+}
+
+spec fn could_merge(
+  run: Run,
+  next: Run,
+  saves: Map<Revision, Save>,
+  cut_off: Set<Revision>,
+) -> Bool {
   run.editor == next.editor
     and run.undone == next.undone
     and next.revisions.first() is some(first)
     and saves.get(first)?.parent == run.revisions.last()
+    and not cut_off.has(first)
 }
 
 // Folds some of a page's revisions, which are in order. `oldest` is the first that's known of all.
+// A save in `cut_off` isn't merged with its parent.
 pub fn fold(
   revisions: [Revision],
   saves: Map<Revision, Save>,
   undone: Map<Revision, Undo>,
+  cut_off: Set<Revision>,
   oldest: Revision?,
 ) -> List<Run> {
   proved require every revision in revisions { saves.has(revision) }
@@ -67,7 +84,8 @@ pub fn fold(
   }
 
   claim every run in result { is_measured(run, saves, oldest) }
-  claim are_fully_merged(result, saves)
+  claim every run in result { is_uncut(run.revisions, cut_off) }
+  claim are_fully_merged(result, saves, cut_off)
 
   var runs = List<Run>(), size_before: ByteCount? = none
   for at, revision in revisions {
@@ -78,14 +96,17 @@ pub fn fold(
     }
 
     invariant every run in runs { is_measured(run, saves, oldest) }
-    invariant are_fully_merged(runs, saves)
+    invariant every run in runs { is_uncut(run.revisions, cut_off) }
+    invariant are_fully_merged(runs, saves, cut_off)
     invariant if runs.last() is some(run) {
       size_before == size_before_save(run.revisions[0], saves)
     }
 
     save = saves[revision]
     undo = undone.get(revision)
-    if edit runs.last() is some(run) and run.is_continued_by(save, undo) {
+    if edit runs.last() is some(run)
+        and run.is_continued_by(save, undo)
+        and not cut_off.has(revision) {
       run.revisions.push(revision)
       run.size = save.size
       run.size_change = size_before.map(size => save.size - size)

@@ -114,6 +114,13 @@ test "a background save closes a gap but is in no run, until it's pushed" {
   expect runs_of(second) == ["Ann [102]"] and sizes_of(second) == [(25, 15)]
 }
 
+test "no run is merged across a background save on another branch" {
+  var digester = digester_with(["Tea 1 0 Ann 10 a", "Tea 3 1 Ann 30 c", "Tea 4 3 Ann 40 d"])
+  supply_all(edit digester, ["Tea 2 1 Bo 20 b"])
+  digest = flush(edit digester)
+  expect runs_of(digest) == ["Ann [1]", "Ann [3, 4]"] and sizes_of(digest) == [(10, 10), (40, 30)]
+}
+
 test "a pushed save's fields replace the supplied ones" {
   var digester = digester_with_a_gap_supplied()
   push_all(edit digester, ["Tea 102 101 Ann 20 x"])

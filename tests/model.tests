@@ -80,9 +80,10 @@ fn undo_of(saves: [Edit], at: Int) -> Undo? {
   Undo { by: saves[after].revision, back_to: saves[before].revision }
 }
 
-fn runs_of(saves: [Edit], episode: [Int]) -> List<Run> {
-  var runs = List<Run>()
+fn runs_of(saves: [Edit], episode: [Int], background: [Int]) -> List<Run> {
+  var runs = List<Run>(), is_past_background = false
   for at, save in saves {
+    if background.has(save.revision) { is_past_background = true }
     if not episode.has(save.revision) { continue }
     size_before: Int? = if save.parent == 0 { 0 } else { parent_of(save, saves)?.size }
     var run = Run {
@@ -98,6 +99,7 @@ fn runs_of(saves: [Edit], episode: [Int]) -> List<Run> {
       and last.revisions.last() == save.parent
       and last.editor == save.editor
       and last.undone == run.undone
+      and not is_past_background
     if is_merged {
       start = runs.pop() else panic("the parent is in a run")
       run.revisions = start.revisions + run.revisions
@@ -106,6 +108,7 @@ fn runs_of(saves: [Edit], episode: [Int]) -> List<Run> {
     }
 
     runs.push(run)
+    is_past_background = false
   }
 
   runs
@@ -160,11 +163,11 @@ fn missing_of(saves: [Edit], episode: [Int]) -> List<Revision> {
   missing.sorted()
 }
 
-fn digest_of(saves: [Edit], episode: [Int]) -> Digest {
+fn digest_of(saves: [Edit], episode: [Int], background: [Int]) -> Digest {
   reversals = reversals_of(saves)
   Digest {
     page: saves[0].page,
-    runs: runs_of(saves, episode),
+    runs: runs_of(saves, episode, background),
     reversals: reversals.filter(each => episode.has(each.revision)),
     disputes: disputes_of(reversals, episode),
     missing: missing_of(saves, episode),
@@ -224,7 +227,12 @@ fn Model.digest(edit self, page: Str, now: Moment) -> Digest {
     if each.save.page == page and each.digested is none { each.digested = now }
   }
 
-  digest_of(in_order(known.map(each => each.save)), waiting.map(each => each.save.revision))
+  background = known.filter(each => each.pushed is none).map(each => each.save.revision)
+  digest_of(
+    in_order(known.map(each => each.save)),
+    waiting.map(each => each.save.revision),
+    background,
+  )
 }
 
 fn Model.drain(edit self, is_flush: Bool, now: Moment) -> List<Digest> {
@@ -367,7 +375,7 @@ test "every way to link four saves is digested as the model does it, however the
       content: rng.below(2),
     })
 
-    expected = digest_of(in_order(saves), [1, 2, 3, 4])
+    expected = digest_of(in_order(saves), [1, 2, 3, 4], background: [])
     for _ in 0..3 {
       rng.shuffle(edit saves)
       var digester = Digester.new(quiet, memory)
