@@ -6,4 +6,4 @@ stet build --lib c digester.stet -o hosts/go/lib
 cd hosts/go
 go vet ./...
 go test -race -count=1 -skip Large ./...
-go test -count=1 -run Large .
+go test -count=1 -run Large ./...

@@ -20,22 +20,38 @@ import (
 func main() {
 	quiet := flag.Duration("quiet", 10*time.Minute, "how long a page goes without a save before its digest")
 	memory := flag.Duration("memory", 24*time.Hour, "how long a save is remembered after its digest")
+	var historyPath *string
+	flag.Func("history", "a `FILE` of feed lines, in which wanted revisions are looked up", func(path string) error {
+		historyPath = &path
+		return nil
+	})
 	flag.Parse()
 	if flag.NArg() > 0 {
 		fmt.Fprintln(os.Stderr, "digest: it takes no arguments, and reads the feed from standard input")
 		os.Exit(2)
 	}
 
+	var past history
+	if historyPath != nil {
+		var err error
+		past, err = readHistory(*historyPath, os.Stderr)
+		exitOn(err)
+	}
+
 	ctx, stop := signal.NotifyContext(context.Background(), os.Interrupt, syscall.SIGTERM)
 	defer stop()
-	if err := follow(ctx, *quiet, *memory, os.Stdin, os.Stdout, os.Stderr); err != nil {
+	exitOn(follow(ctx, *quiet, *memory, past, os.Stdin, os.Stdout, os.Stderr))
+}
+
+func exitOn(err error) {
+	if err != nil {
 		fmt.Fprintln(os.Stderr, "digest:", err)
 		os.Exit(1)
 	}
 }
 
 // follow carries on past a line that's bad or conflicting, and reports it to log.
-func follow(ctx context.Context, quiet, memory time.Duration, feed io.Reader, out, log io.Writer) error {
+func follow(ctx context.Context, quiet, memory time.Duration, past history, feed io.Reader, out, log io.Writer) error {
 	d, err := digester.New(quiet, memory)
 	if err != nil {
 		return err
@@ -49,12 +65,18 @@ func follow(ctx context.Context, quiet, memory time.Duration, feed io.Reader, ou
 		readErr = readLines(interruptible{ctx, feed}, lines)
 		close(lines)
 	}()
-	ticker := time.NewTicker(100 * time.Millisecond)
-	defer ticker.Stop()
+
+	// The pause counts from the end of a poll, or slow lookups could leave no time to read the feed.
+	const pause = 100 * time.Millisecond
+	timer := time.NewTimer(pause)
+	defer timer.Stop()
 
 	emit := func(next func(time.Time) ([]digester.Digest, error)) error {
+		if err := past.supply(d); err != nil {
+			return err
+		}
 		digests, err := next(time.Now())
-		return errors.Join(err, write(out, digests))
+		return errors.Join(err, write(out, digests, past != nil))
 	}
 	for number := 0; ; {
 		select {
@@ -73,10 +95,11 @@ func follow(ctx context.Context, quiet, memory time.Duration, feed io.Reader, ou
 			} else if arrival == digester.Conflicting {
 				fmt.Fprintf(log, "line %d: an earlier line for this revision differs, and stands\n", number)
 			}
-		case <-ticker.C:
+		case <-timer.C:
 			if err := emit(d.Poll); err != nil {
 				return err
 			}
+			timer.Reset(pause)
 		}
 	}
 }
@@ -127,7 +150,7 @@ func readLines(feed io.Reader, lines chan<- string) error {
 }
 
 // write quotes titles and names, since anyone can choose them and they may hold control characters.
-func write(out io.Writer, digests []digester.Digest) error {
+func write(out io.Writer, digests []digester.Digest, showMissing bool) error {
 	w := bufio.NewWriter(out)
 	for _, digest := range digests {
 		fmt.Fprintf(w, "%q\n", digest.Page)
@@ -139,6 +162,9 @@ func write(out io.Writer, digests []digester.Digest) error {
 		}
 		for _, d := range digest.Disputes {
 			fmt.Fprintf(w, "  dispute   %q and %q reversed each other %d times\n", d.First, d.Second, d.Reversals)
+		}
+		if showMissing && len(digest.Missing) > 0 {
+			fmt.Fprintf(w, "  missing   %d\n", digest.Missing)
 		}
 	}
 	return w.Flush()

@@ -16,7 +16,7 @@ import (
 
 func digestAll(feed io.Reader) (out, log string, err error) {
 	var printed, logged strings.Builder
-	err = follow(context.Background(), time.Hour, time.Hour, feed, &printed, &logged)
+	err = follow(context.Background(), time.Hour, time.Hour, nil, feed, &printed, &logged)
 	return printed.String(), logged.String(), err
 }
 
@@ -51,7 +51,7 @@ func TestAQuietPageIsPrintedWhileTheFeedIsOpen(t *testing.T) {
 	feed, toFeed := io.Pipe()
 	defer toFeed.Close()
 	printed, out := io.Pipe()
-	go func() { out.CloseWithError(follow(context.Background(), 0, time.Hour, feed, out, io.Discard)) }()
+	go func() { out.CloseWithError(follow(context.Background(), 0, time.Hour, nil, feed, out, io.Discard)) }()
 	io.WriteString(toFeed, "Tea\t1\t0\tann\t5\ta\n")
 	if title, err := bufio.NewReader(printed).ReadString('\n'); title != "\"Tea\"\n" {
 		t.Fatalf("got %q and %v", title, err)
@@ -111,7 +111,7 @@ func TestAnInterruptFlushes(t *testing.T) {
 	ctx, interrupt := context.WithCancel(context.Background())
 	defer interrupt()
 	var out strings.Builder
-	err := follow(ctx, time.Hour, time.Hour, feed, &out, interrupter(interrupt))
+	err := follow(ctx, time.Hour, time.Hour, nil, feed, &out, interrupter(interrupt))
 	if err != nil || out.String() != "\"Tea\"\n  survived  \"ann\" [1], size 5 (+5)\n" {
 		t.Fatalf("got %v and %q", err, out.String())
 	}
@@ -130,7 +130,7 @@ func checkInterrupt(t *testing.T, before, after int) {
 	ctx, interrupt := context.WithCancel(context.Background())
 	defer interrupt()
 	var out strings.Builder
-	err := follow(ctx, time.Hour, time.Hour, feed, &out, interrupter(interrupt))
+	err := follow(ctx, time.Hour, time.Hour, nil, feed, &out, interrupter(interrupt))
 	if got := strings.Count(out.String(), "survived"); got != len(lines) || err != nil {
 		t.Fatalf("an interrupt after %d of %d saves gave %v, and digested %d", before, len(lines), err, got)
 	}
