@@ -31,7 +31,7 @@ pub type Digester {
   claim is_heap(@digested.items(), is_earlier)
   claim every title: Text {
     every revision: Revision {
-      if @status(title, revision).digest_time() is some(at) {
+      if @status(title, revision) is :digested(_, at) | :background(_, some(at)) {
         @digested.items().has((at, title)) or @is_overdue(title, at)
       }
     }
@@ -44,6 +44,24 @@ spec fn Digester.status(self, title: Text, revision: Revision) -> Status {
 }
 
 spec fn Digester.active_at(self, title: Text) -> Moment? { (try @pages.get(title)).active_at }
+
+spec fn Digester.is_wanted(self, title: Text, revision: Revision) -> Bool {
+  @pages.get(title) is some(page) and page.is_wanted(revision)
+}
+
+spec fn Digester.is_in_order(self, wanted: [Wanted]) -> Bool {
+  every at in 0..wanted.size {
+    every later in at + 1..wanted.size { @is_listed_before(wanted[at], wanted[later]) }
+  }
+}
+
+// Says that a flush would digest `a`'s page before `b`'s, or that `a` is lower on the same page.
+spec fn Digester.is_listed_before(self, a: Wanted, b: Wanted) -> Bool {
+  if a.page == b.page { return a.revision < b.revision }
+  @active_at(a.page) is some(a_at)
+    and @active_at(b.page) is some(b_at)
+    and (a_at, a.page) < (b_at, b.page)
+}
 
 spec fn Digester.is_quiet(self, title: Text, now: Moment) -> Bool {
   @active_at(title) is some(at) and now - at >= @quiet
@@ -254,13 +272,54 @@ fn is_earlier(a: (Moment, Text), b: (Moment, Text)) -> Bool { a.0 < b.0 }
 // Lists each wanted revision once. Pages are in the order that a flush would digest them, and a
 // page's revisions are lowest first.
 export fn Digester.wanted(self) -> List<Wanted> {
+  claim every each: Wanted { result.has(each) == @is_wanted(each.page, each.revision) }
+  claim @is_in_order(result)
+  claim terminates
+
+  queue = @active.keys()
+  prove every later in 0..queue.size {
+    every at in 0..later { queue[at] < queue[later] }
+  } by {
+    @active.is_ascending_when_valid()
+  }
+
+  prove every key in queue { @active_at(key.1) == key.0 }
+  prove every each: Wanted {
+    if @is_wanted(each.page, each.revision) {
+      any key in queue { key.1 == each.page }
+    }
+  }
+
   var wanted = List<Wanted>()
-  for entry in @active.iter() {
-    title = entry.key.1
-    for revision in @pages[title].list_wanted() { wanted.push(Wanted { page: title, revision }) }
+  for at, (_, title) in queue {
+    invariant every each: Wanted {
+      is_done = any done in 0..at { queue[done].1 == each.page }
+      wanted.has(each) == (is_done and @is_wanted(each.page, each.revision))
+    }
+
+    invariant @is_in_order(wanted)
+
+    more = @wanted_on(title)
+    prove every each in wanted {
+      every next in more { @is_listed_before(each, next) }
+    }
+
+    wanted.append(more)
   }
 
   wanted
+}
+
+fn Digester.wanted_on(self, title: Text) -> List<Wanted> {
+  proved require @pages.has(title)
+
+  claim every each: Wanted {
+    result.has(each) == (each.page == title and @is_wanted(title, each.revision))
+  }
+
+  claim @is_in_order(result)
+
+  @pages[title].list_wanted().map(revision => Wanted { page: title, revision })
 }
 
 // Takes a line that the caller looked up, which digests compare with but put in no run. Only a

@@ -39,11 +39,10 @@ pub fn summarize(
   history = order.repair(saves)
   new_revisions = history.filter(revision => episode.has(revision))
   undone = find_undone(history, saves)
-  cut_off = find_cut_off(history, saves, background)
   reversals = find_reversals(history, saves)
   made = Digest {
     page,
-    runs: runs.fold(new_revisions, saves, undone, cut_off, history.first()),
+    runs: runs.fold(new_revisions, history, saves, undone, background),
     reversals: reversals.filter(reversal => episode.has(reversal.revision)),
     disputes: disputes.find(reversals, episode),
     missing,
@@ -55,32 +54,6 @@ pub fn summarize(
   prove every revision in reversing_saves(history, saves) { history.has(revision) }
   prove has_true_reversals(made, history, saves)
   made
-}
-
-// The saves that have a background one between their parent and them, as happens at a fork.
-fn find_cut_off(
-  history: [Revision],
-  saves: Map<Revision, Save>,
-  background: Set<Revision>,
-) -> Set<Revision> {
-  proved require every revision in history { saves.has(revision) }
-  claim every revision: Revision {
-    result.has(revision) == is_cut_off(revision, history, saves, background)
-  }
-
-  if background.is_empty() { return Set() }
-
-  // `behind` has the saves before the latest background one, which is at `latest`.
-  var cut_off = Set<Revision>(), behind = Set<Revision>(), latest = 0
-  for at, revision in history {
-    if saves[revision].parent is some(parent) and behind.has(parent) { cut_off.add(revision) }
-    if background.has(revision) {
-      behind.extend(history[latest..at])
-      latest = at
-    }
-  }
-
-  cut_off
 }
 
 fn find_undone(history: [Revision], saves: Map<Revision, Save>) -> Map<Revision, Undo> {

@@ -35,35 +35,8 @@ spec fn has_true_splits(
   saves: Map<Revision, Save>,
   background: Set<Revision>,
 ) -> Bool {
-  cut_off = Set.of(history.filter(revision => is_cut_off(revision, history, saves, background)))
-  runs.are_fully_merged(digest.runs, saves, cut_off)
-    and every run in digest.runs { runs.is_uncut(run.revisions, cut_off) }
-}
-
-// Says that a background save comes between the revision's parent and the revision.
-spec fn is_cut_off(
-  revision: Revision,
-  history: [Revision],
-  saves: Map<Revision, Save>,
-  background: Set<Revision>,
-) -> Bool {
-  any at, each in history {
-    each == revision
-      and saves.get(revision)?.parent is some(parent)
-      and precedes_background(parent, at, history, background)
-  }
-}
-
-// Says that a background save comes after the revision, and before the position `end`.
-spec fn precedes_background(
-  revision: Revision,
-  end: Int,
-  history: [Revision],
-  background: Set<Revision>,
-) -> Bool {
-  any at, each in history {
-    at < end and background.has(each) and history[..at].has(revision)
-  }
+  runs.are_fully_merged(digest.runs, history, saves, background)
+    and every run in digest.runs { runs.is_uncut(run.revisions, history, saves, background) }
 }
 
 spec fn has_true_undos(digest: Digest, history: [Revision], saves: Map<Revision, Save>) -> Bool {

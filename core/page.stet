@@ -8,15 +8,6 @@ import ./order
 // the time of its page's next digest, so that it expires with that digest's saves.
 pub type Status = unknown | waiting(Save) | digested(Save, Moment) | background(Save, Moment?)
 
-// The time from which a save's `memory` is counted.
-pub spec fn Status.digest_time(self) -> Moment? {
-  match self {
-    :unknown | :waiting(_) => none
-    :digested(_, at) => at
-    :background(_, at) => at
-  }
-}
-
 // `conflicting` is a replay whose other fields differ from the first line's, which stands.
 // Only a pushed line is `accepted`, and only a supplied one is `taken` or `unneeded`.
 pub type Arrival = accepted | replayed | conflicting | taken | unneeded
@@ -178,18 +169,22 @@ pub fn Page.end_episode(edit self, title: Str, now: Moment) -> Digest {
   }
 
   missing = @list_wanted()
-  arrivals = @saves.keys().filter(revision => not @digested_at.has(revision))
-  episode = Set.of(arrivals.filter(revision => not @background.has(revision)))
-  prove every revision: Revision { episode.has(revision) == (@status(revision) is :waiting(_)) }
-  for done, revision in arrivals {
+  var episode = Set.of(@saves.keys().filter(revision => not @digested_at.has(revision)))
+  prove every revision: Revision {
+    episode.has(revision) == (@saves.has(revision) and not @digested_at.has(revision))
+  }
+
+  for revision in episode {
     invariant every each: Revision {
-      is_done = arrivals[..done].has(each)
+      is_done = episode.has(each) and not _rest.has(each)
       @digested_at.get(each) == if is_done { now } else { (old @digested_at).get(each) }
     }
 
     @digested_at[revision] = now
   }
 
+  // New background saves take the digest's time, but aren't in it.
+  episode.retain(revision => not @background.has(revision))
   @active_at = none
   @wanted = Set()
   @highest_waiting = none
@@ -203,7 +198,7 @@ pub spec fn is_kept_or_expired(was: Status, status: Status, now: Moment, memory:
 }
 
 pub spec fn is_expired(status: Status, now: Moment, memory: Duration) -> Bool {
-  status.digest_time() is some(at) and now - at > memory
+  status is :digested(_, at) | :background(_, some(at)) and now - at > memory
 }
 
 // Forgets the saves that were digested more than `memory` ago.

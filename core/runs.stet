@@ -40,53 +40,100 @@ spec fn size_before_save(revision: Revision, saves: Map<Revision, Save>) -> Byte
   saves.get(parent)?.size
 }
 
+// Says that a background save comes between the revision's parent and the revision.
+spec fn is_cut_off(
+  revision: Revision,
+  history: [Revision],
+  saves: Map<Revision, Save>,
+  background: Set<Revision>,
+) -> Bool {
+  opaque
+
+  any at, each in history {
+    each == revision and is_cut_off_at(at, history, saves, background)
+  }
+}
+
+spec fn is_cut_off_at(
+  at: Int,
+  history: [Revision],
+  saves: Map<Revision, Save>,
+  background: Set<Revision>,
+) -> Bool {
+  history.get(at) is some(revision)
+    and saves.get(revision)?.parent is some(parent)
+    and precedes_background(parent, at, history, background)
+}
+
+// Says that a background save comes after the revision, and before the position `end`.
+spec fn precedes_background(
+  revision: Revision,
+  end: Int,
+  history: [Revision],
+  background: Set<Revision>,
+) -> Bool {
+  any at, each in history {
+    at < end and background.has(each) and history[..at].has(revision)
+  }
+}
+
 // Says that a save that's cut off from its parent only ever starts a run.
-pub spec fn is_uncut(revisions: [Revision], cut_off: Set<Revision>) -> Bool {
-  every at in 1..revisions.size { not cut_off.has(revisions[at]) }
+pub spec fn is_uncut(
+  revisions: [Revision],
+  history: [Revision],
+  saves: Map<Revision, Save>,
+  background: Set<Revision>,
+) -> Bool {
+  every at in 1..revisions.size { not is_cut_off(revisions[at], history, saves, background) }
 }
 
 // Says that no run could have been merged with the one before it.
 pub spec fn are_fully_merged(
   runs: [Run],
+  history: [Revision],
   saves: Map<Revision, Save>,
-  cut_off: Set<Revision>,
+  background: Set<Revision>,
 ) -> Bool {
-  every at in 1..runs.size { not could_merge(runs[at - 1], runs[at], saves, cut_off) }
+  every at in 1..runs.size {
+    not could_merge(runs[at - 1], runs[at], history, saves, background)
+  }
 }
 
 spec fn could_merge(
   run: Run,
   next: Run,
+  history: [Revision],
   saves: Map<Revision, Save>,
-  cut_off: Set<Revision>,
+  background: Set<Revision>,
 ) -> Bool {
   run.editor == next.editor
     and run.undone == next.undone
     and next.revisions.first() is some(first)
     and saves.get(first)?.parent == run.revisions.last()
-    and not cut_off.has(first)
+    and not is_cut_off(first, history, saves, background)
 }
 
-// Folds some of a page's revisions, which are in order. `oldest` is the first that's known of all.
-// A save in `cut_off` isn't merged with its parent.
+// Folds some of a page's revisions, which are in order. `history` is all that are known.
 pub fn fold(
   revisions: [Revision],
+  history: [Revision],
   saves: Map<Revision, Save>,
   undone: Map<Revision, Undo>,
-  cut_off: Set<Revision>,
-  oldest: Revision?,
+  background: Set<Revision>,
 ) -> List<Run> {
   proved require every revision in revisions { saves.has(revision) }
+  proved require every revision in history { saves.has(revision) }
   claim result.flat_map(run => run.revisions) == revisions
   claim every run in result { is_unbroken(run.revisions, run.editor, saves) }
   claim every run in result {
     every revision in run.revisions { undone.get(revision) == run.undone }
   }
 
-  claim every run in result { is_measured(run, saves, oldest) }
-  claim every run in result { is_uncut(run.revisions, cut_off) }
-  claim are_fully_merged(result, saves, cut_off)
+  claim every run in result { is_measured(run, saves, history.first()) }
+  claim every run in result { is_uncut(run.revisions, history, saves, background) }
+  claim are_fully_merged(result, history, saves, background)
 
+  cut_off = find_cut_off(history, saves, background)
   var runs = List<Run>(), size_before: ByteCount? = none
   for at, revision in revisions {
     invariant runs.flat_map(run => run.revisions) == revisions[..at]
@@ -95,9 +142,9 @@ pub fn fold(
       every each in run.revisions { undone.get(each) == run.undone }
     }
 
-    invariant every run in runs { is_measured(run, saves, oldest) }
-    invariant every run in runs { is_uncut(run.revisions, cut_off) }
-    invariant are_fully_merged(runs, saves, cut_off)
+    invariant every run in runs { is_measured(run, saves, history.first()) }
+    invariant every run in runs { is_uncut(run.revisions, history, saves, background) }
+    invariant are_fully_merged(runs, history, saves, background)
     invariant if runs.last() is some(run) {
       size_before == size_before_save(run.revisions[0], saves)
     }
@@ -117,7 +164,7 @@ pub fn fold(
         revisions: [revision],
         size: save.size,
         size_change: size_before.map(size => save.size - size),
-        is_after_gap: size_before is none and revision != oldest,
+        is_after_gap: size_before is none and revision != history.first(),
         undone: undo,
       })
     }
@@ -128,4 +175,44 @@ pub fn fold(
 
 fn Run.is_continued_by(self, save: Save, undo: Undo?) -> Bool {
   save.parent == @revisions.last() and save.editor == @editor and undo == @undone
+}
+
+// The saves that have a background one between their parent and them, as happens at a fork.
+fn find_cut_off(
+  history: [Revision],
+  saves: Map<Revision, Save>,
+  background: Set<Revision>,
+) -> Set<Revision> {
+  proved require every revision in history { saves.has(revision) }
+  claim every revision: Revision {
+    result.has(revision) == is_cut_off(revision, history, saves, background)
+  }
+
+  if background.is_empty() { return Set() }
+
+  // `behind` has the saves before the latest background one, which is at `latest`.
+  var cut_off = Set<Revision>(), behind = Set<Revision>(), latest = 0
+  for at, revision in history {
+    invariant 0 <= latest <= at
+    invariant every each: Revision { behind.has(each) == history[..latest].has(each) }
+    invariant latest == 0 or (latest < at and background.has(history[latest]))
+    invariant every later in latest + 1..at { not background.has(history[later]) }
+    invariant every each: Revision {
+      cut_off.has(each) == any done in 0..at {
+        history[done] == each and is_cut_off_at(done, history, saves, background)
+      }
+    }
+
+    prove every each: Revision {
+      behind.has(each) == precedes_background(each, at, history, background)
+    }
+
+    if saves[revision].parent is some(parent) and behind.has(parent) { cut_off.add(revision) }
+    if background.has(revision) {
+      behind.extend(history[latest..at])
+      latest = at
+    }
+  }
+
+  cut_off
 }
