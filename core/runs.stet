@@ -193,7 +193,6 @@ fn find_cut_off(
   // `behind` has the saves before the latest background one, which is at `latest`.
   var cut_off = Set<Revision>(), behind = Set<Revision>(), latest = 0
   for at, revision in history {
-    invariant 0 <= latest <= at
     invariant every each: Revision { behind.has(each) == history[..latest].has(each) }
     invariant latest == 0 or (latest < at and background.has(history[latest]))
     invariant every later in latest + 1..at { not background.has(history[later]) }
@@ -203,6 +202,7 @@ fn find_cut_off(
       }
     }
 
+    // A save that's before any background one so far is also before the latest.
     prove every each: Revision {
       behind.has(each) == precedes_background(each, at, history, background)
     }
