@@ -9,14 +9,14 @@
 3. What the page says at the time of its digest is never reported as undone.
 4. Saves are never merged across a missing revision, and nobody is credited with another editor's save.
 5. A page's digest doesn't depend on the order in which its lines arrived.
-6. A page is digested when it has gone quiet, and not before, unless the caller flushes.
+6. A page is digested when it has gone quiet, and not before, unless the caller flushes. Supplying never delays or hastens it.
 7. Nobody is said to be in a dispute unless they reversed someone who also reversed them.
 8. A revision that was only supplied is in no run of any digest.
 
 ## Other rules
 - A revision is known by its page and its number. Titles, names and fingerprints are compared byte for byte, and a page that's renamed is a new page.
 - A line with an empty editor or fingerprint is refused, so a revision that the feed hides in that way is in no digest, and shows as a gap.
-- Where two lines for one revision differ, the first stands. Neither a replay nor a bad line keeps a page active.
+- Where two lines for one revision differ, the first stands, except that a pushed one replaces a supplied one. Neither a replay nor a bad line keeps a page active.
 - Times are taken as the caller gives them. If they all come straight from Go's `time.Now`, setting the system's clock makes no difference. A page's quiet time counts from the latest time given with any of its waiting saves.
 - A time that's far in the future is believed. A new save with one holds its page until a flush, and makes the digested saves of every page with none waiting expire.
 - A page that never goes quiet gets no digest until the caller flushes.
@@ -40,10 +40,7 @@
 - A dispute counts all of a page's remembered reversals, and is reported by each digest that adds to it. A digest lists its disputes in the order of their first reversals in it.
 - Pages come out longest quiet first, and by title in a tie.
 - The command takes a last line with no ending as whole, so a feed that's cut inside a fingerprint gives that save a wrong one. A byte order mark is part of the first title.
-- A revision is wanted when it's the parent of a waiting save and isn't known on that page. A digest never waits for one, and lists those still wanted as missing.
-- A supplied line is refused, replayed or conflicting as a pushed one would be, except that a background save counts as known. Otherwise it's taken if it's wanted, or if its page has a waiting save with a higher number. One that comes before such a save is unneeded, and isn't kept for later.
-- A taken line becomes a background save, which counts like a save from an earlier digest. No run is merged across it, and it doesn't make its own parent wanted.
+- A background save doesn't make its own parent wanted. So with nothing missing, a return to still older content is only seen if the caller supplies that too.
 - A background save's reversal counts toward a dispute, but isn't listed, so it takes a pushed save's reversal to have the dispute reported.
-- Supplying never delays or hastens a digest, and makes nothing expire. A background save is remembered for as long as the saves that were waiting on its page when it was taken.
-- Pushing a revision that's only known as background is a new save in every way, so it also makes old ones expire. Its fields replace the supplied ones.
+- Supplying makes nothing expire. Pushing a revision that's only known as background does, like any new save.
 - In a history file, the first good line for a page's revision stands, and later ones aren't reported. The file is read once, before the feed.

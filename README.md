@@ -30,6 +30,8 @@ That prints:
 
 This small caller reads standard input for as long as it's open, and takes `-quiet 10m` and `-memory 24h`. It reports a bad line on standard error and carries on. At an interrupt, it stops reading, and digests each whole line that it had read. `go test ./...` runs the Go tests.
 
+With `-history FILE`, a file of feed lines stands in for the encyclopedia. Before each poll or flush, the command supplies each wanted revision that the file has (see below), and a digest that still lacks some ends with a line such as `  missing   [90 108]`. A bad line in the file is reported and skipped. A file that can't be read ends the command with status 1.
+
 ## The feed
 A line is UTF-8, and has six fields with tabs between them. It may end in LF or CR LF.
 
@@ -79,21 +81,56 @@ for _, digest := range digests {
 ```
 
 - `quiet` is how long a page goes without a new save before `Poll` digests it.
-- `memory` is how long a save is remembered after its digest. Make it longer than your longest outage and replay together, since a save that has been forgotten is digested again. A return is only seen if the save that it goes back to is still remembered when the page's episode begins. Otherwise the edit that it removed is said to have survived.
+- `memory` is how long a save is remembered after its digest. Make it longer than your longest outage and replay together, since a save that has been forgotten is digested again. A return is only seen if the save that it goes back to is still remembered when the page's episode begins, or is supplied. Otherwise the edit that it removed is said to have survived.
 - `Push` says whether a line was `Accepted`, `Replayed` or `Conflicting`. A line that it can't read gives `ErrBadLine`, and changes nothing.
 - `Flush` digests every page at once. Call it before `Close`.
 - Goroutines may share a Digester. hosts/go/digest.go describes a digest's fields.
 
 A made-up week at two saves a second (1.2 million, with replays and a day's memory) took 20 seconds and 155 MB. Each digest goes over all that's remembered of its page, so a very short `quiet` with a long `memory` is slow on a busy page.
 
+## Look up what came before
+On a page that has been idle, the digester hasn't seen the content before a vandal's edit, so it would say that the edit and its revert both survived. If your service can fetch a revision, ask what's wanted and supply it before each poll:
+
+```go
+for now := range ticks {
+	wanted, err := d.Wanted()
+	if err != nil {
+		log.Fatal(err)
+	}
+	for _, w := range wanted {
+		if line, ok := fetch(w.Page, w.Revision); ok {
+			if _, err := d.Supply(line); err != nil {
+				log.Print(err)
+			}
+		}
+	}
+
+	digests, err := d.Poll(now)
+	if err != nil {
+		log.Fatal(err)
+	}
+	for _, digest := range digests {
+		publish(digest)
+	}
+}
+```
+
+- `Wanted` lists the parents of waiting saves that aren't known on their pages. It changes nothing, and pages with nothing waiting don't slow it down. A revision that you can't fetch stays on the list until its page's digest.
+- `Supply` takes a line in the feed's form, or gives `ErrBadLine`. A revision that's already known is `Replayed` or `Conflicting`. Any other is `Taken` if it's wanted, or if its page has a waiting save with a higher number, so you can supply earlier history too, in any order. Otherwise it's `Unneeded`, and isn't kept.
+- A line that's taken becomes a *background* save, which counts like a save from an earlier digest. It's in no run, and no run is merged across it. It's remembered for as long as the saves that were waiting when it was taken.
+- If the feed was only late, `Push` still accepts that revision as new, and its fields replace the supplied ones.
+- A digest never waits for a lookup. Its `Missing` lists what was still wanted, which warns that its verdicts rest on less.
+
 ## What's proved
 These hold for the Stet library's exported calls, for any lines and times. A digest is judged by the saves of its page that are remembered when it's made, and core/faithful.stet says what it has to report.
 - **A line is read just when it has the form above.** Its title, name and fingerprint are kept byte for byte, and a line that's refused changes nothing.
-- **Each revision is in exactly one digest while it's remembered.** A line that can be read is accepted just when its revision isn't known on that page. Otherwise it's replayed if all of its fields match the first line's, and conflicting if any differs. An accepted revision is in one run of the page's next digest, and of no later one. Flushing only ends when no save is waiting.
-- **A save is remembered for `memory` after its digest,** and the first new save after that makes it be forgotten. But a page forgets nothing while it has saves waiting.
+- **Each pushed revision is in exactly one digest while it's remembered, whatever is supplied.** A pushed line that can be read is accepted just when its revision isn't known on that page, or is only background. Otherwise it's replayed if all of its fields match the first pushed line's, and conflicting if any differs. An accepted revision is in one run of the page's next digest, and of no later one. Flushing only ends when no save is waiting.
+- **A revision that was only supplied is in no run.** A supplied line gets the answer that's described above. Taking it adds a background save, changes no other save, and moves no page's quiet time.
+- **Just the wanted revisions are listed,** once each, with pages in the order of a flush and a page's revisions lowest first. A digest's missing revisions are just those that its page still wanted, lowest first.
+- **A save is remembered for `memory` after its digest,** and the first new save after that makes it be forgotten. But a page forgets nothing while it has saves waiting. For a background save, that digest is its page's first after it was taken.
 - **The repaired order follows the parent links.** A save comes after its parent, unless they're in a loop. Forks, gaps and loops are ordered as NOTES.md says, and the order in which the saves arrived makes no difference. Unless a save's parent has a higher number, the saves are in the order of their numbers, whatever is missing or forked. "Before", "after" and "newest" below go by this order.
 - **An edit is called undone just when a later save that survives went back to before it.** That save has the fingerprint of the one that it went back to, and the digest names both. An edit is never called undone when its fingerprint is that of the page's newest save.
-- **Saves are merged wherever they can be, and never across a missing revision.** A run's saves are all by the editor that it names, and each is the parent of the next. Runs are oldest first, with the right sizes and gaps.
+- **Saves are merged wherever they can be, and never across a missing revision or a background save.** A run's saves are all by the editor that it names, and each is the parent of the next. Runs are oldest first, with the right sizes and gaps.
 - **A digest lists just the reversals that its saves made,** oldest first. Each names its editor, the latest earlier save with the same fingerprint, and each editor whose change it removed.
 - **A dispute is reported just when two editors have three or more reversals between them,** with at least one each way, and one in this digest. It's listed once, with the right count.
 - **A poll only digests a page when all of its waiting saves are `quiet` old,** and only ends when no quiet page is left. Pages come out longest quiet first, and by title in a tie.
@@ -102,9 +139,10 @@ These hold for the Stet library's exported calls, for any lines and times. A dig
 The proofs stop at the library's edge. They say nothing of a call that runs out of memory, or of how long a call takes. They don't know about a save that never arrived or has been forgotten, so a replay that's older than `memory` may be digested again.
 
 ## What's only tested
-- The order of a digest's disputes and of a reversal's editors, and so that the whole digest is the same however its lines arrived. Whole digests are compared with a plain model's, on feeds that are shuffled and replayed, and have gaps, conflicts, forks, loops and numbers that run against the links.
+- The order of a digest's disputes and of a reversal's editors, and so that the whole digest is the same however its lines arrived. Whole digests are compared with a plain model's, on feeds that are shuffled and replayed, and have gaps, conflicts, forks, loops and numbers that run against the links, with and without supplied lines.
+- That idle pages and digested saves don't slow down asking what's wanted.
 - Which reason is given for a bad line.
-- All of the Go code. That includes passing on times, `quiet` and `memory` to the microsecond, a system clock that's set, several goroutines at once, freeing each digest, the command's flags and interrupts, and a feed of half a million saves.
+- All of the Go code. That includes passing on times, `quiet` and `memory` to the microsecond, a system clock that's set, several goroutines at once, freeing each digest, the command's flags, history file and interrupts, and a feed of half a million saves.
 - That if memory runs out inside the library, that Digester is lost, and its calls return errors.
 
 ## What's checked at run time

@@ -41,3 +41,54 @@ func Example() {
 	// Tea Vic [104] undone: true
 	// Tea Bo [105] undone: false
 }
+
+// README.md shows this example's loop.
+func ExampleDigester_Supply() {
+	d, err := digester.New(10*time.Minute, 24*time.Hour)
+	if err != nil {
+		log.Fatal(err)
+	}
+	defer d.Close()
+	for _, line := range []string{"Tea\t104\t90\tVic\t12\tc3", "Tea\t105\t104\tBo\t5200\ta1"} {
+		if _, err := d.Push(line, time.Now()); err != nil {
+			log.Print(err)
+		}
+	}
+
+	fetch := func(page string, revision int64) (string, bool) {
+		return "Tea\t90\t80\tAnn\t5200\ta1", page == "Tea" && revision == 90
+	}
+	publish := func(digest digester.Digest) {
+		for _, run := range digest.Runs {
+			fmt.Println(digest.Page, run.Editor, run.Revisions, "undone:", run.Undone != nil)
+		}
+	}
+	ticks := make(chan time.Time, 1)
+	ticks <- time.Now().Add(time.Hour)
+	close(ticks)
+
+	for now := range ticks {
+		wanted, err := d.Wanted()
+		if err != nil {
+			log.Fatal(err)
+		}
+		for _, w := range wanted {
+			if line, ok := fetch(w.Page, w.Revision); ok {
+				if _, err := d.Supply(line); err != nil {
+					log.Print(err)
+				}
+			}
+		}
+
+		digests, err := d.Poll(now)
+		if err != nil {
+			log.Fatal(err)
+		}
+		for _, digest := range digests {
+			publish(digest)
+		}
+	}
+	// Output:
+	// Tea Vic [104] undone: true
+	// Tea Bo [105] undone: false
+}
