@@ -8,7 +8,7 @@
 2. An edit counts as undone only when an earlier fingerprint returns.
 3. What the page says at the time of its digest is never reported as undone.
 4. Saves are never merged across a missing revision, and nobody is credited with another editor's save.
-5. A page's digest doesn't depend on the order in which its lines arrived.
+5. A page's digest doesn't depend on the order in which its lines arrived. A supplied line only counts as one of them if it was taken.
 6. A page is digested when it has gone quiet, and not before, unless the caller flushes. Supplying never delays or hastens it.
 7. Nobody is said to be in a dispute unless they reversed someone who also reversed them.
 8. A revision that was only supplied is in no run of any digest.

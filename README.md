@@ -86,7 +86,7 @@ for _, digest := range digests {
 - `Flush` digests every page at once. Call it before `Close`.
 - Goroutines may share a Digester. hosts/go/digest.go describes a digest's fields.
 
-A made-up week at two saves a second (1.2 million, with replays and a day's memory) took 20 seconds and 155 MB. Each digest goes over all that's remembered of its page, so a very short `quiet` with a long `memory` is slow on a busy page.
+A made-up week at two saves a second (1.2 million, with replays and a day's memory) took 11 seconds and 167 MB. Each digest goes over all that's remembered of its page, so a very short `quiet` with a long `memory` is slow on a busy page.
 
 ## Look up what came before
 On a page that has been idle, the digester hasn't seen the content before a vandal's edit, so it would say that the edit and its revert both survived. If your service can fetch a revision, ask what's wanted and supply it before each poll:
