@@ -1,7 +1,7 @@
 # Notes
 
 ## Open questions
-- **Does a background save on another branch split a run?** Say that Ann saves 1, and then 3 on top of it, and 2 is supplied. The ticket says that no run is merged across a background save, so we give [1] and [3]. It also says that one counts like a save from an earlier digest, which would leave [1 3].
+None.
 
 ## Rules that must always hold
 1. Every pushed revision appears in exactly one digest, even if a recent part of the feed is replayed, and whatever is supplied and whenever.
@@ -40,6 +40,7 @@
 - A dispute counts all of a page's remembered reversals, and is reported by each digest that adds to it. A digest lists its disputes in the order of their first reversals in it.
 - Pages come out longest quiet first, and by title in a tie.
 - The command takes a last line with no ending as whole, so a feed that's cut inside a fingerprint gives that save a wrong one. A byte order mark is part of the first title.
+- A background save on another branch splits a run. If Ann saves 1, and then 3 on top of it, and 2 is supplied, her runs are [1] and [3]. A save from an earlier digest in that place leaves [1 3].
 - A background save doesn't make its own parent wanted. So with nothing missing, a return to still older content is only seen if the caller supplies that too.
 - A background save's reversal counts toward a dispute, but isn't listed, so it takes a pushed save's reversal to have the dispute reported.
 - Supplying makes nothing expire. Pushing a revision that's only known as background does, like any new save.
