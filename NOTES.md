@@ -4,8 +4,8 @@
 None.
 
 ## Rules that must always hold
-1. Every pushed revision appears in exactly one digest, even if a recent part of the feed is replayed, and whatever is supplied and whenever.
-2. An edit counts as undone only when an earlier fingerprint returns.
+1. Every pushed revision appears in exactly one digest, even if its content is hidden or a recent part of the feed is replayed, and whatever is supplied and whenever.
+2. An edit counts as undone only when an earlier fingerprint returns. Hidden content has no fingerprint, so a hidden save is never a return, and nothing returns to it.
 3. What the page says at the time of its digest is never reported as undone.
 4. Saves are never merged across a missing revision, and nobody is credited with another editor's save.
 5. A page's digest doesn't depend on the order in which its lines arrived. A supplied line only counts as one of them if it was taken.
@@ -15,8 +15,8 @@ None.
 
 ## Other rules
 - A revision is known by its page and its number. Titles, names and fingerprints are compared byte for byte, and a page that's renamed is a new page.
-- A line with an empty editor or fingerprint is refused, so a revision that the feed hides in that way is in no digest, and shows as a gap.
-- Where two lines for one revision differ, the first stands, except that a pushed one replaces a supplied one. Neither a replay nor a bad line keeps a page active.
+- A line with an empty fingerprint is a save whose content is hidden. One with an empty editor is refused, so that revision is in no digest, and shows as a gap.
+- Where two lines for one revision differ, the first stands, except that a pushed one replaces a supplied one. That's so even if the later line only hides the fingerprint, or gives one that was hidden. Neither a replay nor a bad line keeps a page active.
 - Times are taken as the caller gives them. If they all come straight from Go's `time.Now`, setting the system's clock makes no difference. A page's quiet time counts from the latest time given with any of its waiting saves.
 - A time that's far in the future is believed. A new save with one holds its page until a flush, and makes the digested saves of every page with none waiting expire.
 - A page that never goes quiet gets no digest until the caller flushes.
@@ -32,6 +32,7 @@ None.
 - A return counts across a gap, and to a save in an earlier digest. A return to content that was never seen can't be recognized.
 - An edit that's removed and then put back has survived, and its removal is undone. Both returns are listed as reversals.
 - A save with the same fingerprint as the one before it reverses nobody, and its editor isn't reversed by a later return. That's so even with a gap between the two.
+- A hidden save always counts as a change, even straight after another hidden one of the same size. So a return that passes over both reverses both editors.
 - An editor who undoes their own save makes a reversal, which counts toward no dispute.
 - A digest is final. If an edit is undone after its digest, the later digest lists the reversal, and not the edit again. A save that arrives after its neighbors' digest goes in the page's next one.
 - A reversal is only listed in the digest of the save that made it. If the save that it removed, or went back to, arrives after that digest, the reversal is in none, and a dispute that it completes waits for the next reversal.
@@ -39,7 +40,7 @@ None.
 - A dispute is between two editors. Editors who take turns on one side aren't added together.
 - A dispute counts all of a page's remembered reversals, and is reported by each digest that adds to it. A digest lists its disputes in the order of their first reversals in it.
 - Pages come out longest quiet first, and by title in a tie.
-- The command takes a last line with no ending as whole, so a feed that's cut inside a fingerprint gives that save a wrong one. A byte order mark is part of the first title.
+- The command takes a last line with no ending as whole, so a feed that's cut inside a fingerprint gives that save a wrong one, and one that's cut just after the fifth tab makes it hidden. A byte order mark is part of the first title.
 - A background save on another branch splits a run. If Ann saves 1, and then 3 on top of it, and 2 is supplied, her runs are [1] and [3]. A save from an earlier digest in that place leaves [1 3].
 - A background save doesn't make its own parent wanted. So with nothing missing, a return to still older content is only seen if the caller supplies that too.
 - A background save's reversal counts toward a dispute, but isn't listed, so it takes a pushed save's reversal to have the dispute reported.
