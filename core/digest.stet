@@ -62,10 +62,10 @@ fn find_undone(history: [Revision], saves: Map<Revision, Save>) -> Map<Revision,
   claim every at, revision in history { is_fate(result.get(revision), at, history, saves) }
   claim every revision, undo in result {
     is_undone(revision, undo, history, saves)
-      and content_of(revision, saves) != newest_content(history, saves)
+      and not returns.is_same_content(content_of(revision, saves), newest_content(history, saves))
   }
 
-  fingerprints = history.map(revision => saves[revision].fingerprint[..])
+  fingerprints = history.map(revision => saves[revision].fingerprint.map(text => text[..]))
   prove fingerprints == fingerprints_of(history, saves)
   var undone = Map<Revision, Undo>()
   for at, undoing in returns.find_undoings(fingerprints) {
@@ -100,7 +100,7 @@ fn find_reversals(history: [Revision], saves: Map<Revision, Save>) -> List<Rever
     }
   }
 
-  fingerprints = history.map(revision => saves[revision].fingerprint[..])
+  fingerprints = history.map(revision => saves[revision].fingerprint.map(text => text[..]))
   prove fingerprints == fingerprints_of(history, saves)
   reversals = returns.find_removals(fingerprints).map(removal => describe(removal, history, saves))
   prove every editor: Text {

@@ -44,7 +44,10 @@ spec fn has_true_undos(digest: Digest, history: [Revision], saves: Map<Revision,
     every revision in run.revisions {
       if run.undone is some(undo) {
         is_undone(revision, undo, history, saves)
-          and content_of(revision, saves) != newest_content(history, saves)
+          and not returns.is_same_content(
+            content_of(revision, saves),
+            newest_content(history, saves),
+          )
       }
     }
   }
@@ -192,7 +195,7 @@ spec fn has_undone(
   any to in 0..history.size {
     any undone in to + 1..history.size {
       any at in undone + 1..history.size {
-        content_of(history[to], saves) == content_of(history[at], saves)
+        returns.is_same_content(content_of(history[to], saves), content_of(history[at], saves))
           and saves.get(history[at])?.editor == editor
           and saves.get(history[undone])?.editor == other
       }
@@ -212,6 +215,6 @@ spec fn newest_content(history: [Revision], saves: Map<Revision, Save>) -> Text?
   content_of(try history.last(), saves)
 }
 
-spec fn fingerprints_of(history: [Revision], saves: Map<Revision, Save>) -> [Str] {
-  history.map(revision => content_of(revision, saves) else "")
+spec fn fingerprints_of(history: [Revision], saves: Map<Revision, Save>) -> [Str?] {
+  history.map(revision => content_of(revision, saves))
 }

@@ -4,8 +4,8 @@ pub type Revision = Int where it >= 1
 pub type ByteCount = Int where it >= 0
 
 // One save of a page, which is filed under its revision. The save that creates a page has no
-// parent.
-pub data Save { parent: Revision?, editor: Text, size: ByteCount, fingerprint: Text }
+// parent, and one whose content is hidden has no fingerprint.
+pub data Save { parent: Revision?, editor: Text, size: ByteCount, fingerprint: Text? }
 
 pub data Line { page: Text, revision: Revision, save: Save }
 
@@ -36,7 +36,8 @@ spec fn are_fields_of(line: Line, fields: [[u8]]) -> Bool {
     and fields[2].parse_digits(10) == (line.save.parent else 0)
     and fields[3] == line.save.editor.bytes
     and fields[4].parse_digits(10) == line.save.size
-    and fields[5] == line.save.fingerprint.bytes
+    and fields[5] == (line.save.fingerprint else "").bytes
+    and fields[5].is_empty() == (line.save.fingerprint is none)
 }
 
 spec fn are_readable(fields: [[u8]]) -> Bool {

@@ -1,28 +1,32 @@
 // Spots returns to earlier content. Each function takes a page's fingerprints, oldest first, and
-// names saves by their positions there.
+// names saves by their positions there. A save whose content is hidden has none.
 
 // The save `at` has the same content as the earlier save `to`.
 pub data Return { to: Size, at: Size }
 
+// Hidden content isn't the same as any, even other hidden content.
+pub spec fn is_same_content(a: Str?, b: Str?) -> Bool { a is not none and a == b }
+
 // Says that a fingerprint from before the save at `undone` came back after it.
-pub spec fn is_return_over(fingerprints: [Str], back: Return, undone: Int) -> Bool {
-  back.to < undone < back.at < fingerprints.size and fingerprints[back.to] == fingerprints[back.at]
+pub spec fn is_return_over(fingerprints: [Str?], back: Return, undone: Int) -> Bool {
+  back.to < undone < back.at < fingerprints.size
+    and is_same_content(fingerprints[back.to], fingerprints[back.at])
 }
 
 // Says that `to` is the latest save before `at` with the same content.
-pub spec fn is_latest_match(fingerprints: [Str], to: Int, at: Int) -> Bool {
+pub spec fn is_latest_match(fingerprints: [Str?], to: Int, at: Int) -> Bool {
   0 <= to < at < fingerprints.size
-    and fingerprints[to] == fingerprints[at]
+    and is_same_content(fingerprints[to], fingerprints[at])
     and every between in to + 1..at { fingerprints[between] != fingerprints[at] }
 }
 
 // Says that the save at `by` comes after the one at `at`, and went back to one before it.
-spec fn passes_over(fingerprints: [Str], by: Int, at: Int) -> Bool {
+spec fn passes_over(fingerprints: [Str?], by: Int, at: Int) -> Bool {
   at < by and any to in 0..at { is_latest_match(fingerprints, to, by) }
 }
 
 // A save survives unless a return that survives has passed over it.
-pub spec fn survives(fingerprints: [Str], at: Int) -> Bool {
+pub spec fn survives(fingerprints: [Str?], at: Int) -> Bool {
   decreases fingerprints.size - at
 
   every by in at + 1..fingerprints.size {
@@ -31,13 +35,13 @@ pub spec fn survives(fingerprints: [Str], at: Int) -> Bool {
 }
 
 // Says that the save at `at` was undone when the one at `by` went back to the one at `to`.
-pub spec fn is_undoing(fingerprints: [Str], to: Int, at: Int, by: Int) -> Bool {
+pub spec fn is_undoing(fingerprints: [Str?], to: Int, at: Int, by: Int) -> Bool {
   to < at < by and is_latest_match(fingerprints, to, by) and survives(fingerprints, by)
 }
 
 // For each save, gives the return that left it undone, or none if it survived. A return that was
 // itself undone doesn't count, so an edit that was removed and then put back has survived.
-pub fn find_undoings(fingerprints: [Str]) -> List<Return?> {
+pub fn find_undoings(fingerprints: [Str?]) -> List<Return?> {
   claim result.size == fingerprints.size
   claim every at, undoing in result {
     if undoing is some(back) {
@@ -61,7 +65,7 @@ pub fn find_undoings(fingerprints: [Str]) -> List<Return?> {
 
   // What the page says now is never called undone.
   claim every at, fingerprint in fingerprints {
-    if fingerprint == fingerprints[fingerprints.size - 1] { result[at] is none }
+    if is_same_content(fingerprint, fingerprints[fingerprints.size - 1]) { result[at] is none }
   }
 
   // Walk back from the newest save, and jump over whatever each survivor undid.
@@ -69,7 +73,7 @@ pub fn find_undoings(fingerprints: [Str]) -> List<Return?> {
   var undoings = List<Return?>.filled(fingerprints.size, none), left = fingerprints.size
   while left > 0 {
     invariant every at, fingerprint in fingerprints {
-      if fingerprint == fingerprints[fingerprints.size - 1] {
+      if is_same_content(fingerprint, fingerprints[fingerprints.size - 1]) {
         undoings[at] is none and (at >= left or fingerprints[left - 1] == fingerprint)
       }
     }
@@ -102,24 +106,24 @@ pub fn find_undoings(fingerprints: [Str]) -> List<Return?> {
 pub data Removal { back: Return, removed: List<Size> }
 
 // Says that the save at `by` brought back earlier content, and changed the page by doing so.
-pub spec fn is_reversal(fingerprints: [Str], by: Int) -> Bool {
+pub spec fn is_reversal(fingerprints: [Str?], by: Int) -> Bool {
   passes_over(fingerprints, by, by - 1)
 }
 
 // Says that the save at `at` changed the page, and the one at `by` was the first to pass over it.
-pub spec fn removes(fingerprints: [Str], by: Int, at: Int) -> Bool {
+pub spec fn removes(fingerprints: [Str?], by: Int, at: Int) -> Bool {
   passes_over(fingerprints, by, at) and is_standing(fingerprints, at, by)
 }
 
-spec fn is_standing(fingerprints: [Str], at: Int, until: Int) -> Bool {
+spec fn is_standing(fingerprints: [Str?], at: Int, until: Int) -> Bool {
   0 <= at < until <= fingerprints.size
-    and (at == 0 or fingerprints[at] != fingerprints[at - 1])
+    and (at == 0 or not is_same_content(fingerprints[at], fingerprints[at - 1]))
     and every by in at + 1..until { not passes_over(fingerprints, by, at) }
 }
 
 // Lists each return that changed the page, whether or not it survived. A save is only removed once,
 // by the first return that passes over it, and one that changed nothing is never removed.
-pub fn find_removals(fingerprints: [Str]) -> List<Removal> {
+pub fn find_removals(fingerprints: [Str?]) -> List<Removal> {
   claim every removal in result { is_real(removal, fingerprints) }
   claim result.map(removal => removal.back.at)
     == range_list(0, fingerprints.size).filter(at => is_reversal(fingerprints, at))
@@ -159,36 +163,38 @@ pub fn find_removals(fingerprints: [Str]) -> List<Removal> {
   removals
 }
 
-pub spec fn is_real(removal: Removal, fingerprints: [Str]) -> Bool {
+pub spec fn is_real(removal: Removal, fingerprints: [Str?]) -> Bool {
   is_latest_match(fingerprints, removal.back.to, removal.back.at)
     and every at in removal.removed { is_return_over(fingerprints, removal.back, at) }
 }
 
-pub spec fn is_whole(removal: Removal, fingerprints: [Str]) -> Bool {
+pub spec fn is_whole(removal: Removal, fingerprints: [Str?]) -> Bool {
   every at in 0..fingerprints.size {
     removal.removed.has(at) == removes(fingerprints, removal.back.at, at)
   }
 }
 
 // For each save, gives the latest earlier one with the same content.
-fn latest_matches(fingerprints: [Str]) -> List<Size?> {
+fn latest_matches(fingerprints: [Str?]) -> List<Size?> {
   claim result.size == fingerprints.size
   claim every at, found in result {
     match found {
       some(to) => is_latest_match(fingerprints, to, at)
-      none => every earlier in 0..at { fingerprints[earlier] != fingerprints[at] }
+      none => every earlier in 0..at {
+        not is_same_content(fingerprints[earlier], fingerprints[at])
+      }
     }
   }
 
   var latest = Map<Text, Size>(), matches = List<Size?>()
   for at, fingerprint in fingerprints {
     invariant every earlier in 0..at {
-      latest.get(fingerprints[earlier]) is some(last) and earlier <= last
+      if fingerprints[earlier] is some(seen) { latest.get(seen) is some(last) and earlier <= last }
     }
 
     invariant every seen, last in latest { last < at and fingerprints[last] == seen }
 
-    matches.push(latest.put(fingerprint, at))
+    matches.push(if fingerprint is some(shown) { latest.put(shown, at) } else { none })
   }
 
   matches

@@ -1,5 +1,5 @@
-// Each letter is a fingerprint. The result has a dot for a save that survived, and otherwise the
-// position of the save that undid it.
+// Each letter is a fingerprint, and `?` is hidden content. The result has a dot for a save that
+// survived, and otherwise the position of the save that undid it.
 fn fates(history: Str) -> Text {
   find_undoings(letters(history))
     .map(undoing => {
@@ -8,7 +8,9 @@ fn fates(history: Str) -> Text {
     .join("")
 }
 
-fn letters(history: Str) -> List<Str> { List.filled_by(history.size, at => history[at..at + 1]) }
+fn letters(history: Str) -> List<Str?> {
+  List.filled_by(history.size, at => if history[at] == '?' { none } else { history[at..at + 1] })
+}
 
 test fates {
   ""      => ""
@@ -41,4 +43,19 @@ test removals {
   "ababa" => [(2, [1]), (3, [2]), (4, [3])]
   "abcba" => [(3, [2]), (4, [1, 3])]
   "abba"  => [(3, [1])]
+}
+
+test "hidden content is never a return, and nothing returns to it" {
+  history = each("?", "??", "???", "?a?", "a?b?", "?ab?c?")
+  expect fates(history) == ".".repeat(history.size) and removals(history) == []
+}
+
+test "a return undoes and removes each hidden save that it passes over" {
+  expect fates("a?a") == ".2." and removals("a?a") == [(2, [1])]
+  expect fates("a??a") == ".33." and removals("a??a") == [(3, [1, 2])]
+}
+
+test "a hidden save is put back by a later fingerprint that returns, and not by a hidden one" {
+  expect fates("a?bab") == "...4."
+  expect fates("a?a?") == ".2.."
 }
