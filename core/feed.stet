@@ -17,7 +17,6 @@ pub table BadLine | message: Str {
   bad_parent      | "the parent isn't a whole number from 0 to 2^63-1"
   no_editor       | "the editor is empty"
   bad_size        | "the size isn't a whole number from 0 to 2^63-1"
-  no_fingerprint  | "the fingerprint is empty"
 }
 
 spec fn fields_of(bytes: [u8]) -> [[u8]] {
@@ -42,14 +41,15 @@ spec fn are_fields_of(line: Line, fields: [[u8]]) -> Bool {
 
 spec fn are_readable(fields: [[u8]]) -> Bool {
   fields.size == 6
-    and (every field in fields { field.size > 0 })
+    and (every field in fields[..5] { field.size > 0 })
     and fields[1].parse_digits(10) is some(revision)
     and revision >= 1
     and fields[2].parse_digits(10) is not none
     and fields[4].parse_digits(10) is not none
 }
 
-// Reads a page, revision, parent, editor, size and fingerprint, with tabs between them.
+// Reads a page, revision, parent, editor, size and fingerprint, with tabs between them. An empty
+// fingerprint means that the content is hidden.
 pub fn parse(bytes: [u8]) -> Line fails BadLine {
   claim succeeds == (is_utf8(bytes) and are_readable(fields_of(bytes)))
   claim if succeeds { are_fields_of(result, fields_of(bytes)) }
@@ -58,10 +58,9 @@ pub fn parse(bytes: [u8]) -> Line fails BadLine {
   fields = text.trim_suffix("\n").trim_suffix("\r").split('\t').list()
   [page, revision, parent, editor, size, fingerprint] = fields else fail :not_six_fields
 
-  // Two blanks would be equal, and so pass for one page, one editor or the same content.
+  // Two blanks would be equal, and so pass for one page or one editor.
   if page.is_empty() { fail :no_page }
   if editor.is_empty() { fail :no_editor }
-  if fingerprint.is_empty() { fail :no_fingerprint }
 
   Line {
     page,
@@ -70,7 +69,7 @@ pub fn parse(bytes: [u8]) -> Line fails BadLine {
       parent: Revision.of(parent.parse_digits(10) else fail :bad_parent),
       editor,
       size: size.parse_digits(10) else fail :bad_size,
-      fingerprint,
+      fingerprint: if fingerprint.is_empty() { none } else { fingerprint },
     },
   }
 }

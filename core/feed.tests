@@ -9,6 +9,12 @@ test "a line has six fields, and may keep its ending" {
 
 expect parse("Tea\t1\t0\tann\t0\ta").save.parent is none
 
+test "an empty fingerprint means hidden content, with any ending" {
+  ending = each("", "\n", "\r\n")
+  expect parse("Tea\t2\t1\tann\t5\t{ending}").save
+    == Save { parent: 1, editor: "ann", size: 5, fingerprint: none }
+}
+
 test "a bad line is refused, with the reason" {
   expect parse([0xff]) fails :not_utf8
   expect parse("") fails :not_six_fields
@@ -18,7 +24,6 @@ test "a bad line is refused, with the reason" {
   expect parse("\t2\t1\tann\t5\ta") fails :no_page
   expect parse("Tea\t0\t1\tann\t5\ta") fails :bad_revision
   expect parse("Tea\t2\t1\t\t5\ta") fails :no_editor
-  expect parse("Tea\t2\t1\tann\t5\t\r\n") fails :no_fingerprint
 }
 
 test "a number is only digits, and fits in 63 bits" {

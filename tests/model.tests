@@ -12,7 +12,8 @@ const quiet = 10m
 const memory = 40m
 const pages: List<Text> = ["Milk", "Tea"]
 
-data Edit { page: Text, revision: Int, parent: Int, editor: Text, size: Int, content: Int }
+// `content` is none if it's hidden.
+data Edit { page: Text, revision: Int, parent: Int, editor: Text, size: Int, content: Int? }
 
 // `pushed` is none for a save that was only supplied. `digested` is its page's next digest.
 data Seen { save: Edit, pushed: Moment?, digested: Moment? }
@@ -22,7 +23,12 @@ fn Seen.is_waiting(self) -> Bool { @pushed is not none and @digested is none }
 fn Edit.key(self) -> (Text, Int) { (@page, @revision) }
 
 fn Edit.line(self) -> Text {
-  "{@page}\t{@revision}\t{@parent}\t{@editor}\t{@size}\t{@content}"
+  fingerprint = if @content is some(content) { "{content}" } else { "" }
+  "{@page}\t{@revision}\t{@parent}\t{@editor}\t{@size}\t{fingerprint}"
+}
+
+fn Edit.repeats(self, other: Edit) -> Bool {
+  @content is some(mine) and other.content is some(theirs) and mine == theirs
 }
 
 fn parent_of(save: Edit, saves: [Edit]) -> Edit? {
@@ -58,7 +64,7 @@ fn in_order(saves: [Edit]) -> List<Edit> {
 
 // The saves are of one page, in order, in all of the functions from here to `digest_of`.
 fn latest_match(saves: [Edit], at: Int) -> Int? {
-  saves[..at].find_last_where(save => save.content == saves[at].content)
+  saves[..at].find_last_where(save => saves[at].repeats(save))
 }
 
 // The saves that went into the content that the page had after the one `at`.
@@ -120,7 +126,7 @@ fn reversals_of(saves: [Edit]) -> List<Reversal> {
     to = latest_match(saves, at) else continue
     var reversed = List<Text>()
     for between in to + 1..at {
-      if removed.has(between) or saves[between].content == saves[between - 1].content { continue }
+      if removed.has(between) or saves[between].repeats(saves[between - 1]) { continue }
       removed.push(between)
       reversed.push_unique(saves[between].editor)
     }
@@ -258,6 +264,7 @@ fn made_up_history(
   page: Str,
   links: Links,
   is_renumbered: Bool,
+  has_hidden: Bool = false,
 ) -> List<Edit> {
   var numbers = List.filled_by(25, at => at + 1), history = List<Edit>()
   if is_renumbered { rng.shuffle(edit numbers) }
@@ -275,7 +282,7 @@ fn made_up_history(
       parent: numbers.get(at - steps_back) else 0,
       editor: ["ann", "bo", "cy"][rng.below(3)],
       size: rng.below(99),
-      content: rng.below(contents),
+      content: if has_hidden and rng.below(3) == 0 { none } else { rng.below(contents) },
     })
   }
 
@@ -286,20 +293,27 @@ fn made_up_history(
 type Links = straight | forked | tangled
 
 // Usually gives the save as it is, but now and then with one field changed.
-fn garble(edit rng: random.Rng, save: Edit, links: Links) -> Edit {
+fn garble(edit rng: random.Rng, save: Edit, links: Links, has_hidden: Bool) -> Edit {
   match rng.below(60) {
     0 => Edit { ..save, editor: "dee" }
     1 => Edit { ..save, size: save.size + 1 }
-    2 => Edit { ..save, content: save.content + 1 }
+    2 => Edit { ..save, content: (save.content else 0) + 1 }
     3 if links is not :straight => Edit { ..save, parent: save.parent + 1 }
+    4 if has_hidden => Edit { ..save, content: none }
     else => save
   }
 }
 
-fn compare_on_feed(seed: u64, links: Links, is_renumbered: Bool, is_supplied: Bool = false) {
+fn compare_on_feed(
+  seed: u64,
+  links: Links,
+  is_renumbered: Bool,
+  is_supplied: Bool = false,
+  has_hidden: Bool = false,
+) {
   var rng = random.new(seed)
-  milk = made_up_history(edit rng, pages[0], links, is_renumbered)
-  tea = made_up_history(edit rng, pages[1], links, is_renumbered)
+  milk = made_up_history(edit rng, pages[0], links, is_renumbered, has_hidden)
+  tea = made_up_history(edit rng, pages[1], links, is_renumbered, has_hidden)
   feed = List.filled_by(milk.size, at => [milk[at], tea[at]]).flat_map(pair => pair)
 
   var digester = Digester.new(quiet, memory), model = Model {}, now = Moment.epoch()
@@ -307,7 +321,7 @@ fn compare_on_feed(seed: u64, links: Links, is_renumbered: Bool, is_supplied: Bo
     // Each line is drawn from the last few, so some come late, some twice and some never.
     for _ in 0..2 {
       drawn = feed.get(position - rng.below(6)) else continue
-      save = garble(edit rng, drawn, links)
+      save = garble(edit rng, drawn, links, has_hidden)
       expect digester.push(save.line(), now) == model.push(save, now)
       expect digester.wanted() == model.wanted()
     }
@@ -315,7 +329,7 @@ fn compare_on_feed(seed: u64, links: Links, is_renumbered: Bool, is_supplied: Bo
     // A supplied line may be long forgotten, or ahead of the feed.
     while is_supplied and rng.below(3) > 0 {
       drawn = feed.get(position + 2 - rng.below([8, 30][rng.below(2)])) else continue
-      save = garble(edit rng, drawn, links)
+      save = garble(edit rng, drawn, links, has_hidden)
       expect digester.supply(save.line()) == model.supply(save)
       expect digester.wanted() == model.wanted()
     }
@@ -352,6 +366,10 @@ test "so is one with loops" (seed: u64, is_renumbered: Bool) {
 
 test "so is any of those, with lines supplied" (seed: u64, links: Links, is_renumbered: Bool) {
   compare_on_feed(seed, links, is_renumbered, is_supplied: true)
+}
+
+test "and with some content hidden" (seed: u64, links: Links, is_renumbered: Bool) {
+  compare_on_feed(seed, links, is_renumbered, is_supplied: each(false, true), has_hidden: true)
 }
 
 test "the model finds the true order of a straight history" (seed: u64) {

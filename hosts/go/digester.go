@@ -95,7 +95,8 @@ func New(quiet, memory time.Duration) (*Digester, error) {
 }
 
 // Push takes one line, which arrived at now. It has a page, revision, parent revision, editor, size
-// and fingerprint, with tabs between them. A revision that was only supplied is still new.
+// and fingerprint, with tabs between them. An empty fingerprint means that the save's content is hidden.
+// A revision that was only supplied is still new.
 func (d *Digester) Push(line string, now time.Time) (Arrival, error) {
 	d.mutex.Lock()
 	defer d.mutex.Unlock()

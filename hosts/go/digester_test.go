@@ -161,7 +161,7 @@ func TestBadInputLosesNothing(t *testing.T) {
 	for line, want := range map[string]string{
 		"":                       "bad line: the line doesn't have six fields with tabs between them",
 		"T\xff\t2\t1\tann\t5\tb": "bad line: the line isn't UTF-8",
-		"Tea\t2\t1\tann\t5\t":    "bad line: the fingerprint is empty",
+		"Tea\t2\t1\tann\t\t":     "bad line: the size isn't a whole number from 0 to 2^63-1",
 	} {
 		if _, err := d.Push(line, start); !errors.Is(err, ErrBadLine) || err.Error() != want {
 			t.Errorf("%q gave %v", line, err)
