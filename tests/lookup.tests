@@ -1,43 +1,9 @@
 // Examples of asking which revisions are wanted, and supplying them.
 
-import /core/digest { Digest }
 import /core/disputes { Dispute, Reversal }
 import /core/samples { runs_of }
 import /digester { Digester }
-
-fn minute(count: Int) -> Moment { Moment.epoch() + count * 1m }
-
-// Lines are written with spaces in place of their tabs.
-fn tabbed(line: Str) -> Text { line.replace(" ", "\t") }
-
-fn push_all(edit digester: Digester, lines: [Str], at: Int = 0) {
-  for line in lines { expect digester.push(tabbed(line), minute(at)) == :accepted }
-}
-
-fn digester_with(lines: [Str]) -> Digester {
-  var digester = Digester.new(quiet: 10m, memory: 24h)
-  push_all(edit digester, lines)
-  digester
-}
-
-fn supply_all(edit digester: Digester, lines: [Str]) {
-  for line in lines { expect digester.supply(tabbed(line)) == :taken }
-}
-
-// Flushes a digester that has just one page waiting.
-fn flush(edit digester: Digester, at: Int = 0) -> Digest {
-  digest = digester.next_waiting(minute(at)) else panic("no page is waiting")
-  expect digester.next_waiting(minute(at)) is none
-  digest
-}
-
-fn sizes_of(digest: Digest) -> List<(Int, Int?)> {
-  digest.runs.map(run => (Int(run.size), run.size_change))
-}
-
-fn wanted_by(digester: Digester) -> List<Text> {
-  digester.wanted().map(each => "{each.page} {each.revision}")
-}
+import ./calls { digester_with, flush, minute, push_all, sizes_of, supply_all, tabbed, wanted_by }
 
 test "each wanted revision is listed once, in the order of a flush and then lowest first" {
   var digester =
