@@ -106,6 +106,22 @@ func TestLargeNestOfReturns(t *testing.T) {
 	}
 }
 
+// All but the first and last saves are hidden, and every save has its own editor.
+func TestLargeReturnOverHiddenSavesThatAreReplayed(t *testing.T) {
+	const revisions = 300_000
+	c := newTally(t, revisions)
+	c.push(line(1, 1, 0, 1, 1), start)
+	for range 2 {
+		for r := 2; r < revisions; r++ {
+			c.push(fmt.Sprintf("Article number 1\t%d\t%d\tEditor %d\t12\t", r, r-1, r), start)
+		}
+	}
+	c.push(line(1, revisions, revisions-1, revisions, 1), start)
+	if reversals := c.finish(start)[0].Reversals; len(reversals) != 1 || len(reversals[0].Reversed) != revisions-2 {
+		t.Fatalf("got %d reversals, or the wrong editors", len(reversals))
+	}
+}
+
 // If each call went over the idle pages, or the busy page's digested saves, this would take minutes.
 func TestLargeMemoryDoesNotSlowAsking(t *testing.T) {
 	const idle, busy = 200_000, 200_000
