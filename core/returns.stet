@@ -129,6 +129,19 @@ pub fn find_removals(fingerprints: [Str?]) -> List<Removal> {
     == range_list(0, fingerprints.size).filter(at => is_reversal(fingerprints, at))
   claim every removal in result { is_whole(removal, fingerprints) }
 
+  // Nobody is said to have brought back content that can't be seen.
+  claim every removal in result {
+    fingerprints[removal.back.to] is not none and fingerprints[removal.back.at] is not none
+  }
+
+  // A hidden save's editor doesn't go unnamed: the first return that passes over it removes it.
+  claim every removal in result {
+    every at in removal.back.to + 1..removal.back.at {
+      is_first = every by in at + 1..removal.back.at { not passes_over(fingerprints, by, at) }
+      if is_first and fingerprints[at] is none { removal.removed.has(at) }
+    }
+  }
+
   var standing = List<Size>(), removals = List<Removal>()
   for at, found in latest_matches(fingerprints) {
     invariant every each in standing { each < at }
