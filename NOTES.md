@@ -1,7 +1,7 @@
 # Notes
 
 ## Open questions
-None.
+- **Should putting hidden content back count toward a dispute?** The ticket doesn't say whether two hidden saves have the same content. We say that they never do, or an edit between them would be called undone with no fingerprint returning, against rule 2. So if Vic keeps restoring a libel that's hidden each time, and Bo keeps reverting it, we list Bo's reversals, none by Vic, and no dispute.
 
 ## Rules that must always hold
 1. Every pushed revision appears in exactly one digest, even if its content is hidden or a recent part of the feed is replayed, and whatever is supplied and whenever.
@@ -28,7 +28,7 @@ None.
 - Where links can't decide, the numbers are trusted. If 4 follows 1, and 3 follows a missing 2, that's a fork, in the order 1, 3, 4.
 - A fork's branches are read as one history. So a save that lost a race is said to have survived, and if it was a return, what it passed over is called undone, though the other branch kept it.
 - Saves of any size are merged. A run is split where only part of it was undone, and never spans two digests.
-- What the page says is the content of its last remembered save, in the repaired order.
+- What the page says is the content of its last remembered save, in the repaired order. If that save is hidden, it counts as new content, and what was undone before it stays undone.
 - A return counts across a gap, and to a save in an earlier digest. A return to content that was never seen can't be recognized.
 - An edit that's removed and then put back has survived, and its removal is undone. Both returns are listed as reversals.
 - A save with the same fingerprint as the one before it reverses nobody, and its editor isn't reversed by a later return. That's so even with a gap between the two.

@@ -42,7 +42,11 @@ A line is UTF-8, and has six fields with tabs between them. It may end in LF or 
 | parent | The revision that this one was saved on, or 0 if it created the page |
 | editor | A name or an address |
 | size | The page's size after the save |
-| fingerprint | Text that's the same just when the content is, such as a SHA-1 |
+| fingerprint | Text that's the same just when the content is, such as a SHA-1. It's empty if the content is hidden |
+
+When administrators hide a save's content, the feed gives its line with an empty fingerprint. The line still needs all five tabs and its other five fields, whether it's pushed, supplied or in the history file. The save is ordered, merged and undone like any other, and digests don't mark it. But hidden content matches nothing, not even other hidden content, so such a save is never a return, and nothing returns to it.
+
+A line that hides a fingerprint that's known, or gives one that was hidden, is conflicting, and the first line stands. A pushed line still replaces a supplied one.
 
 ## Use it from Go
 Build the library as above. Then, in your module, run `go mod edit -require digester@v0.0.0 -replace digester=DIR`, where DIR is the path of hosts/go, and import `"digester"`.
@@ -123,8 +127,8 @@ for now := range ticks {
 
 ## What's proved
 These hold for the Stet library's exported calls, for any lines and times. A digest is judged by the saves of its page that are remembered when it's made, and core/faithful.stet says what it has to report.
-- **A line is read just when it has the form above.** Its title, name and fingerprint are kept byte for byte, and a line that's refused changes nothing.
-- **Each pushed revision is in exactly one digest while it's remembered, whatever is supplied.** A pushed line that can be read is accepted just when its revision isn't known on that page, or is only background. Otherwise it's replayed if all of its fields match the first pushed line's, and conflicting if any differs. An accepted revision is in one run of the page's next digest, and of no later one. Flushing only ends when no save is waiting.
+- **A line is read just when it has the form above.** Its title, name and fingerprint are kept byte for byte, its content counts as hidden just when the fingerprint is empty, and a line that's refused changes nothing.
+- **Each pushed revision is in exactly one digest while it's remembered, whatever is supplied or hidden.** A pushed line that can be read is accepted just when its revision isn't known on that page, or is only background. Otherwise it's replayed if all of its fields match the first pushed line's, and conflicting if any differs. An accepted revision is in one run of the page's next digest, and of no later one. Flushing only ends when no save is waiting.
 - **A revision that was only supplied is in no run.** A supplied line gets the answer that's described above. Taking it adds a background save, changes no other save, and moves no page's quiet time.
 - **Just the wanted revisions are listed,** once each, with pages in the order of a flush and a page's revisions lowest first. A digest's missing revisions are just those that its page still wanted, lowest first.
 - **A save is remembered for `memory` after its digest,** and the first new save after that makes it be forgotten. But a page forgets nothing while it has saves waiting. For a background save, that digest is its page's first after it was taken.
@@ -132,6 +136,7 @@ These hold for the Stet library's exported calls, for any lines and times. A dig
 - **An edit is called undone just when a later save that survives went back to before it.** That save has the fingerprint of the one that it went back to, and the digest names both. An edit is never called undone when its fingerprint is that of the page's newest save.
 - **Saves are merged wherever they can be, and never across a missing revision or a background save.** A run's saves are all by the editor that it names, and each is the parent of the next. Runs are oldest first, with the right sizes and gaps.
 - **A digest lists just the reversals that its saves made,** oldest first. Each names its editor, the latest earlier save with the same fingerprint, and each editor whose change it removed.
+- **A hidden save is never a return, and nothing returns to it.** The first return that passes over it reverses its editor, even if the save before it is hidden too.
 - **A dispute is reported just when two editors have three or more reversals between them,** with at least one each way, and one in this digest. It's listed once, with the right count.
 - **A poll only digests a page when all of its waiting saves are `quiet` old,** and only ends when no quiet page is left. Pages come out longest quiet first, and by title in a tie.
 - Each push and each call for a digest ends. No index or sum in the library's own code can fail, apart from a count that reaches 2^56.
@@ -139,7 +144,7 @@ These hold for the Stet library's exported calls, for any lines and times. A dig
 The proofs stop at the library's edge. They say nothing of a call that runs out of memory, or of how long a call takes. They don't know about a save that never arrived or has been forgotten, so a replay that's older than `memory` may be digested again.
 
 ## What's only tested
-- The order of a digest's disputes and of a reversal's editors, and so that the whole digest is the same however its lines arrived. Whole digests are compared with a plain model's, on feeds that are shuffled and replayed, and have gaps, conflicts, forks, loops and numbers that run against the links, with and without supplied lines.
+- The order of a digest's disputes and of a reversal's editors, and so that the whole digest is the same however its lines arrived. Whole digests are compared with a plain model's, on feeds that are shuffled and replayed, and have gaps, conflicts, forks, loops and numbers that run against the links, with and without supplied lines and hidden content.
 - That idle pages and digested saves don't slow down asking what's wanted.
 - Which reason is given for a bad line.
 - All of the Go code. That includes passing on times, `quiet` and `memory` to the microsecond, a system clock that's set, several goroutines at once, freeing each digest, the command's flags, history file and interrupts, and a feed of half a million saves.
