@@ -126,28 +126,33 @@ for now := range ticks {
 - A digest never waits for a lookup. Its `Missing` lists what was still wanted, which warns that its verdicts rest on less.
 
 ## What's proved
-These hold for the Stet library's exported calls, for any lines and times. A digest is judged by the saves of its page that are remembered when it's made, and core/faithful.stet says what it has to report.
-- **A line is read just when it has the form above.** Its title, name and fingerprint are kept byte for byte, its content counts as hidden just when the fingerprint is empty, and a line that's refused changes nothing.
-- **Each pushed revision is in exactly one digest while it's remembered, whatever is supplied or hidden.** A pushed line that can be read is accepted just when its revision isn't known on that page, or is only background. Otherwise it's replayed if all of its fields match the first pushed line's, and conflicting if any differs. An accepted revision is in one run of the page's next digest, and of no later one. Flushing only ends when no save is waiting.
+These hold for the Stet library's exported calls, for any lines and times. A save is *waiting* from when it's accepted until its digest. A digest is judged by the saves of its page that are remembered when it's made, and core/faithful.stet says what it has to report.
+- **A line is read just when it has the form above.** Its title, name and fingerprint are kept byte for byte, its content counts as hidden just when the fingerprint is empty, and a line that's refused changes nothing. Only one line ending is dropped, so a second one becomes part of the fingerprint.
+- **Each pushed revision is in exactly one digest while it's remembered, whatever is supplied or hidden.** A pushed line that can be read is accepted just when its revision isn't known on that page, or is only background. Otherwise it's replayed if all of its fields match the first pushed line's, and conflicting if any differs. An accepted revision is in one run of the page's next digest, and of no later one.
 - **A revision that was only supplied is in no run.** A supplied line gets the answer that's described above. Taking it adds a background save, changes no other save, and moves no page's quiet time.
 - **Just the wanted revisions are listed,** once each, with pages in the order of a flush and a page's revisions lowest first. A digest's missing revisions are just those that its page still wanted, lowest first.
-- **A save is remembered for `memory` after its digest,** and the first new save after that makes it be forgotten. But a page forgets nothing while it has saves waiting. For a background save, that digest is its page's first after it was taken.
+- **A save is remembered for `memory` after its digest,** and is then forgotten at the next new save on any page. But a page forgets nothing while it has saves waiting. A background save counts its time from its page's next digest.
 - **The repaired order follows the parent links.** A save comes after its parent, unless they're in a loop. Forks, gaps and loops are ordered as NOTES.md says, and the order in which the saves arrived makes no difference. Unless a save's parent has a higher number, the saves are in the order of their numbers, whatever is missing or forked. "Before", "after" and "newest" below go by this order.
 - **An edit is called undone just when a later save that survives went back to before it.** That save has the fingerprint of the one that it went back to, and the digest names both. An edit is never called undone when its fingerprint is that of the page's newest save.
-- **Saves are merged wherever they can be, and never across a missing revision or a background save.** A run's saves are all by the editor that it names, and each is the parent of the next. Runs are oldest first, with the right sizes and gaps.
-- **A digest lists just the reversals that its saves made,** oldest first. Each names its editor, the latest earlier save with the same fingerprint, and each editor whose change it removed.
+- **Saves are never merged across a missing parent or a background save.** A run's saves are all by the editor that it names, each is the parent of the next, and they all survived or were undone together. Neighbors in a digest that fit this are always merged.
+- **Runs are oldest first, with the right sizes.** A gap is shown before a run just when its parent isn't known and an earlier save is.
+- **A digest lists just the reversals that its saves made,** oldest first. Each names its editor, the latest earlier save with the same fingerprint, and each editor whose change it was the first to remove. A save with the same fingerprint as the one before it isn't a change.
 - **A hidden save is never a return, and nothing returns to it.** The first return that passes over it reverses its editor, even if the save before it is hidden too.
 - **A dispute is reported just when two editors have three or more reversals between them,** with at least one each way, and one in this digest. It's listed once, with the right count.
-- **A poll only digests a page when all of its waiting saves are `quiet` old,** and only ends when no quiet page is left. Pages come out longest quiet first, and by title in a tie.
+- **A poll only digests a page when all of its waiting saves are `quiet` old.** The library gives one digest at a time, until no quiet page is left or, in a flush, no save is waiting. Pages come out longest quiet first, and by title in a tie.
 - Each push and each call for a digest ends. No index or sum in the library's own code can fail, apart from a count that reaches 2^56.
 
-The proofs stop at the library's edge. They say nothing of a call that runs out of memory, or of how long a call takes. They don't know about a save that never arrived or has been forgotten, so a replay that's older than `memory` may be digested again.
+The proofs stop at the library's edge. They say nothing of a call that runs out of memory, or of how long a call takes. They also know nothing of a save that hasn't arrived or has been forgotten, or of what hidden content says. So:
+- A replay that's older than `memory` may be digested again.
+- "Survived" only means that no return was seen to undo the edit. An edit that a hidden save put back is still called undone.
+- A digest with no gap and nothing missing may still lack a revert. If two revisions in a row are lost and only the later one is supplied, nothing warns of the earlier one.
+- A reversal may be in no digest if the save that it removed, or went back to, arrives after the reverting save's digest.
 
 ## What's only tested
 - The order of a digest's disputes and of a reversal's editors, and so that the whole digest is the same however its lines arrived. Whole digests are compared with a plain model's, on feeds that are shuffled and replayed, and have gaps, conflicts, forks, loops and numbers that run against the links, with and without supplied lines and hidden content.
 - That idle pages and digested saves don't slow down asking what's wanted.
 - Which reason is given for a bad line.
-- All of the Go code. That includes passing on times, `quiet` and `memory` to the microsecond, a system clock that's set, several goroutines at once, freeing each digest, the command's flags, history file and interrupts, and a feed of half a million saves.
+- All of the Go code. That includes `Poll` and `Flush` collecting every digest, passing on times, `quiet` and `memory` to the microsecond, a system clock that's set, several goroutines at once, freeing each digest, the command's flags, history file and interrupts, and a feed of half a million saves.
 - That if memory runs out inside the library, that Digester is lost, and its calls return errors.
 
 ## What's checked at run time
