@@ -1,7 +1,7 @@
 # Notes
 
 ## Open questions
-- **Should putting hidden content back count toward a dispute?** The ticket doesn't say whether two hidden saves have the same content. We say that they never do, or an edit between them would be called undone with no fingerprint returning, against rule 2. So if Vic keeps restoring a libel that's hidden each time, and Bo keeps reverting it, we list Bo's reversals, none by Vic, and no dispute.
+None.
 
 ## Rules that must always hold
 1. Every pushed revision appears in exactly one digest, even if its content is hidden or a recent part of the feed is replayed, and whatever is supplied and whenever.
@@ -33,6 +33,7 @@
 - An edit that's removed and then put back has survived, and its removal is undone. Both returns are listed as reversals.
 - A save with the same fingerprint as the one before it reverses nobody, and its editor isn't reversed by a later return. That's so even with a gap between the two.
 - A hidden save always counts as a change, even straight after another hidden one of the same size. So a return that passes over both reverses both editors.
+- Putting hidden content back is no reversal, since hidden saves never match. If Vic keeps restoring a libel that's hidden each time, and Bo keeps reverting it, a digest lists Bo's reversals, none by Vic, and no dispute.
 - An editor who undoes their own save makes a reversal, which counts toward no dispute.
 - A digest is final. If an edit is undone after its digest, the later digest lists the reversal, and not the edit again. A save that arrives after its neighbors' digest goes in the page's next one.
 - A reversal is only listed in the digest of the save that made it. If the save that it removed, or went back to, arrives after that digest, the reversal is in none, and a dispute that it completes waits for the next reversal.
