@@ -42,7 +42,36 @@ func Example() {
 	// Tea Bo [105] undone: false
 }
 
-// README.md shows this example's loop.
+// README.md shows this function's body.
+func digestWithLookups(
+	d *digester.Digester,
+	ticks <-chan time.Time,
+	fetch func(page string, revision int64) (line string, ok bool),
+	publish func(digester.Digest),
+) {
+	for now := range ticks {
+		wanted, err := d.Wanted()
+		if err != nil {
+			log.Fatal(err)
+		}
+		for _, w := range wanted {
+			if line, ok := fetch(w.Page, w.Revision); ok {
+				if _, err := d.Supply(line); err != nil {
+					log.Print(err)
+				}
+			}
+		}
+
+		digests, err := d.Poll(now)
+		if err != nil {
+			log.Fatal(err)
+		}
+		for _, digest := range digests {
+			publish(digest)
+		}
+	}
+}
+
 func ExampleDigester_Supply() {
 	d, err := digester.New(10*time.Minute, 24*time.Hour)
 	if err != nil {
@@ -67,27 +96,7 @@ func ExampleDigester_Supply() {
 	ticks <- time.Now().Add(time.Hour)
 	close(ticks)
 
-	for now := range ticks {
-		wanted, err := d.Wanted()
-		if err != nil {
-			log.Fatal(err)
-		}
-		for _, w := range wanted {
-			if line, ok := fetch(w.Page, w.Revision); ok {
-				if _, err := d.Supply(line); err != nil {
-					log.Print(err)
-				}
-			}
-		}
-
-		digests, err := d.Poll(now)
-		if err != nil {
-			log.Fatal(err)
-		}
-		for _, digest := range digests {
-			publish(digest)
-		}
-	}
+	digestWithLookups(d, ticks, fetch, publish)
 	// Output:
 	// Tea Vic [104] undone: true
 	// Tea Bo [105] undone: false
