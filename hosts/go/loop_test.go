@@ -6,8 +6,14 @@
 package digester_test
 
 import (
+	"errors"
 	"fmt"
+	"math/rand"
+	"os"
+	"regexp"
 	"strconv"
+	"strings"
+	"sync/atomic"
 	"testing"
 	"testing/synctest"
 	"time"
@@ -101,5 +107,59 @@ func TestFetchesThatWorkLeaveNothingMissing(t *testing.T) {
 	incomplete := runLoop(t, func(int) (time.Duration, bool) { return time.Second / 2, true })
 	if len(incomplete) > 0 {
 		t.Errorf("%d digests had something missing", len(incomplete))
+	}
+}
+
+func TestNoMixOfFetchesDelaysADigest(t *testing.T) {
+	for seed := range int64(4) {
+		t.Run(fmt.Sprint("seed ", seed), func(t *testing.T) {
+			random := rand.New(rand.NewSource(seed))
+			var takes [saves]time.Duration
+			var works [saves]bool
+			for page := range saves {
+				// The slowest take two seconds with the first seed, and over two hours with the last.
+				takes[page], works[page] = time.Millisecond<<random.Int63n(12+4*seed), random.Intn(3) > 0
+			}
+			runLoop(t, func(page int) (time.Duration, bool) { return takes[page], works[page] })
+		})
+	}
+}
+
+func TestFetchesThatAreStuckStarveNoOthers(t *testing.T) {
+	look := func(page int) (time.Duration, bool) {
+		switch {
+		case page%10_000 == 0:
+			return hang, false
+		case page%2 == 0:
+			return 5 * time.Second, false
+		default:
+			return time.Second / 2, true
+		}
+	}
+	for _, page := range runLoop(t, look) {
+		if _, works := look(page); works {
+			t.Fatalf("page %d's revision could be fetched, but is missing", page)
+		}
+	}
+}
+
+func TestAFetchThatFailedIsTriedAgain(t *testing.T) {
+	var tries [saves]atomic.Int32
+	incomplete := runLoop(t, func(page int) (time.Duration, bool) { return time.Second, tries[page].Add(1) > 2 })
+	if len(incomplete) > 0 {
+		t.Errorf("%d digests had something missing", len(incomplete))
+	}
+}
+
+func TestTheLoopThatIsShownIsTheOneThatIsTested(t *testing.T) {
+	readme, readmeErr := os.ReadFile("../../README.md")
+	source, sourceErr := os.ReadFile("example_test.go")
+	if err := errors.Join(readmeErr, sourceErr); err != nil {
+		t.Fatal(err)
+	}
+	body := regexp.MustCompile(`(?s)func digestWithLookups\(.*?\n\) \{(.*?\n)\}`).FindSubmatch(source)[1]
+	block := "```go" + strings.ReplaceAll(string(body), "\n\t", "\n") + "```"
+	if !strings.Contains(string(readme), block) {
+		t.Errorf("README.md doesn't show:\n%s", block)
 	}
 }
