@@ -93,22 +93,26 @@ for _, digest := range digests {
 A made-up week at two saves a second (1.2 million, with replays and a day's memory) took 11 seconds and 167 MB. Each digest goes over all that's remembered of its page, so a very short `quiet` with a long `memory` is slow on a busy page.
 
 ## Look up what came before
-On a page that has been idle, the digester hasn't seen the content before a vandal's edit, so it would say that the edit and its revert both survived. If your service can fetch a revision, ask what's wanted and supply it before each poll:
+On a page that has been idle, the digester hasn't seen the content before a vandal's edit, so it would say that the edit and its revert both survived. If your service can fetch a revision, ask what's wanted on each tick, and have other goroutines fetch and supply it, so that no poll waits for them:
 
 ```go
-for now := range ticks {
-	wanted, err := d.Wanted()
-	if err != nil {
-		log.Fatal(err)
-	}
-	for _, w := range wanted {
-		if line, ok := fetch(w.Page, w.Revision); ok {
-			if _, err := d.Supply(line); err != nil {
-				log.Print(err)
+lookups := make(chan digester.Wanted, 1000)
+defer close(lookups)
+var pending sync.Map // The revisions that are queued or being fetched.
+for range 16 {
+	go func() {
+		for w := range lookups {
+			if line, ok := fetch(w.Page, w.Revision); ok {
+				if _, err := d.Supply(line); err != nil {
+					log.Print(err)
+				}
 			}
+			pending.Delete(w)
 		}
-	}
+	}()
+}
 
+for now := range ticks {
 	digests, err := d.Poll(now)
 	if err != nil {
 		log.Fatal(err)
@@ -116,8 +120,23 @@ for now := range ticks {
 	for _, digest := range digests {
 		publish(digest)
 	}
+
+	wanted, err := d.Wanted()
+	if err != nil {
+		log.Fatal(err)
+	}
+	for _, w := range wanted {
+		if len(lookups) == cap(lookups) {
+			break // Waiting for room would delay the next poll.
+		}
+		if _, isPending := pending.LoadOrStore(w, true); !isPending {
+			lookups <- w
+		}
+	}
 }
 ```
+
+Each digest is published at the first tick at which its page is quiet, however long fetches take. A fetch that fails goes to the back of the queue at the next tick. Give `fetch` a timeout, since one that hangs keeps one of the 16 goroutines, and make ticks much shorter than `quiet`, since lookups only start at a tick.
 
 - `Wanted` lists the parents of waiting saves that aren't known on their pages. It changes nothing, and pages with nothing waiting don't slow it down. A revision that you can't fetch stays on the list until its page's digest.
 - `Supply` takes a line in the feed's form, or gives `ErrBadLine`. A revision that's already known is `Replayed` or `Conflicting`. Any other is `Taken` if it's wanted, or if its page has a waiting save with a higher number, so you can supply earlier history too, in any order. Otherwise it's `Unneeded`, and isn't kept.
@@ -151,6 +170,7 @@ The proofs stop at the library's edge. They say nothing of a call that runs out 
 ## What's only tested
 - The order of a digest's disputes and of a reversal's editors, and so that the whole digest is the same however its lines arrived. Whole digests are compared with a plain model's, on feeds that are shuffled and replayed, and have gaps, conflicts, forks, loops and numbers that run against the links, with and without supplied lines and hidden content.
 - That idle pages and digested saves don't slow down asking what's wanted.
+- That no lookup delays a digest in the loop above. It runs for six simulated hours, with fetches that work, fail and hang. Those tests need Go 1.25, and are left out by an older one.
 - Which reason is given for a bad line.
 - All of the Go code. That includes `Poll` and `Flush` collecting every digest, passing on times, `quiet` and `memory` to the microsecond, a system clock that's set, several goroutines at once, freeing each digest, the command's flags, history file and interrupts, and a feed of half a million saves.
 - That if memory runs out inside the library, that Digester is lost, and its calls return errors.

@@ -3,6 +3,7 @@ package digester_test
 import (
 	"fmt"
 	"log"
+	"sync"
 	"time"
 
 	"digester"
@@ -49,25 +50,42 @@ func digestWithLookups(
 	fetch func(page string, revision int64) (line string, ok bool),
 	publish func(digester.Digest),
 ) {
-	for now := range ticks {
-		wanted, err := d.Wanted()
-		if err != nil {
-			log.Fatal(err)
-		}
-		for _, w := range wanted {
-			if line, ok := fetch(w.Page, w.Revision); ok {
-				if _, err := d.Supply(line); err != nil {
-					log.Print(err)
+	lookups := make(chan digester.Wanted, 1000)
+	defer close(lookups)
+	var pending sync.Map // The revisions that are queued or being fetched.
+	for range 16 {
+		go func() {
+			for w := range lookups {
+				if line, ok := fetch(w.Page, w.Revision); ok {
+					if _, err := d.Supply(line); err != nil {
+						log.Print(err)
+					}
 				}
+				pending.Delete(w)
 			}
-		}
+		}()
+	}
 
+	for now := range ticks {
 		digests, err := d.Poll(now)
 		if err != nil {
 			log.Fatal(err)
 		}
 		for _, digest := range digests {
 			publish(digest)
+		}
+
+		wanted, err := d.Wanted()
+		if err != nil {
+			log.Fatal(err)
+		}
+		for _, w := range wanted {
+			if len(lookups) == cap(lookups) {
+				break // Waiting for room would delay the next poll.
+			}
+			if _, isPending := pending.LoadOrStore(w, true); !isPending {
+				lookups <- w
+			}
 		}
 	}
 }
@@ -78,8 +96,9 @@ func ExampleDigester_Supply() {
 		log.Fatal(err)
 	}
 	defer d.Close()
+	now := time.Now()
 	for _, line := range []string{"Tea\t104\t90\tVic\t12\tc3", "Tea\t105\t104\tBo\t5200\ta1"} {
-		if _, err := d.Push(line, time.Now()); err != nil {
+		if _, err := d.Push(line, now); err != nil {
 			log.Print(err)
 		}
 	}
@@ -92,9 +111,16 @@ func ExampleDigester_Supply() {
 			fmt.Println(digest.Page, run.Editor, run.Revisions, "undone:", run.Undone != nil)
 		}
 	}
-	ticks := make(chan time.Time, 1)
-	ticks <- time.Now().Add(time.Hour)
-	close(ticks)
+
+	// The clock stands still until nothing is wanted, and then the page goes quiet.
+	ticks := make(chan time.Time)
+	go func() {
+		for wanted, _ := d.Wanted(); len(wanted) > 0; wanted, _ = d.Wanted() {
+			ticks <- now
+		}
+		ticks <- now.Add(10 * time.Minute)
+		close(ticks)
+	}()
 
 	digestWithLookups(d, ticks, fetch, publish)
 	// Output:
