@@ -74,6 +74,19 @@ func TestTheHistorySuppliesJustWhatIsWanted(t *testing.T) {
 	}
 }
 
+func TestTheHistoryFillsAGapOfSeveralRevisions(t *testing.T) {
+	const want = `"Tea"
+  survived  "Ann" [1], size 10 (+10)
+  undone    "Vic" [2], size 99 (+89), by 3
+  survived  "Dee" [5], size 30 (+10)
+`
+	path := historyFile(t, "Tea 4 3 Cy 20 c\nTea 3 2 Bo 10 a\n")
+	out, log, status := runCommand(t, "Tea 1 0 Ann 10 a\nTea 2 1 Vic 99 b\nTea 5 4 Dee 30 d\n", "-history", path)
+	if out != want || log != "" || status != 0 {
+		t.Fatalf("got %d, %q and:\n%s", status, log, out)
+	}
+}
+
 func TestMissingIsOnlyPrintedWithAHistoryAndSomethingMissing(t *testing.T) {
 	if out, log, status := runCommand(t, idleFeed); out != withoutHistory || log != "" || status != 0 {
 		t.Errorf("got %d, %q and:\n%s", status, log, out)
