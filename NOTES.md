@@ -9,9 +9,10 @@ None.
 3. What the page says at the time of its digest is never reported as undone.
 4. Saves are never merged across a missing revision, and nobody is credited with another editor's save.
 5. A page's digest doesn't depend on the order in which its lines arrived. A supplied line only counts as one of them if it was taken.
-6. A page is digested when it has gone quiet, and not before, unless the caller flushes. Supplying never delays or hastens it.
+6. A page is digested when it has gone quiet, and not before, unless the caller flushes. Supplying never delays or hastens it, and nor does any fetch in the loop that README.md shows.
 7. Nobody is said to be in a dispute unless they reversed someone who also reversed them.
 8. A revision that was only supplied is in no run of any digest.
+9. A gap between pushed saves that lookups only partly fill shows as missing.
 
 ## Other rules
 - A revision is known by its page and its number. Titles, names and fingerprints are compared byte for byte, and a page that's renamed is a new page.
@@ -43,7 +44,7 @@ None.
 - Pages come out longest quiet first, and by title in a tie.
 - The command takes a last line with no ending as whole, so a feed that's cut inside a fingerprint gives that save a wrong one, and one that's cut just after the fifth tab makes it hidden. A byte order mark is part of the first title.
 - A background save on another branch splits a run. If Ann saves 1, and then 3 on top of it, and 2 is supplied, her runs are [1] and [3]. A save from an earlier digest in that place leaves [1 3].
-- A background save doesn't make its own parent wanted. So with nothing missing, a return to still older content is only seen if the caller supplies that too.
+- A background save's parent isn't wanted unless a lower pushed save is remembered, whichever of the two saves came first. So with nothing missing, a return to still older content is only seen if the caller supplies that too.
 - A background save's reversal counts toward a dispute, but isn't listed, so it takes a pushed save's reversal to have the dispute reported.
 - Supplying makes nothing expire. Pushing a revision that's only known as background does, like any new save.
 - In a history file, the first good line for a page's revision stands, and later ones aren't reported. The file is read once, before the feed.

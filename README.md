@@ -30,7 +30,7 @@ That prints:
 
 This small caller reads standard input for as long as it's open, and takes `-quiet 10m` and `-memory 24h`. It reports a bad line on standard error and carries on. At an interrupt, it stops reading, and digests each whole line that it had read. `go test ./...` runs the Go tests.
 
-With `-history FILE`, a file of feed lines stands in for the encyclopedia. Before each poll or flush, the command supplies each wanted revision that the file has (see below), and a digest that still lacks some ends with a line such as `  missing   [90 108]`. A bad line in the file is reported and skipped. A file that can't be read ends the command with status 1.
+With `-history FILE`, a file of feed lines stands in for the encyclopedia. Before each poll or flush, the command supplies each wanted revision that the file has (see below), and follows a gap as far as the file goes. A digest that still lacks some ends with a line such as `  missing   [90 108]`. A bad line in the file is reported and skipped. A file that can't be read ends the command with status 1.
 
 ## The feed
 A line is UTF-8, and has six fields with tabs between them. It may end in LF or CR LF.
@@ -136,9 +136,9 @@ for now := range ticks {
 }
 ```
 
-Each digest is published at the first tick at which its page is quiet, however long fetches take. A fetch that fails goes to the back of the queue at the next tick. Give `fetch` a timeout, since one that hangs keeps one of the 16 goroutines, and make ticks much shorter than `quiet`, since lookups only start at a tick.
+Each digest is published at the first tick at which its page is quiet, however long fetches take. A fetch that fails goes to the back of the queue at the next tick. Give `fetch` a timeout, since one that hangs keeps one of the 16 goroutines, and make ticks much shorter than `quiet`, since each tick follows a gap by one more revision.
 
-- `Wanted` lists the parents of waiting saves that aren't known on their pages. It changes nothing, and pages with nothing waiting don't slow it down. A revision that you can't fetch stays on the list until its page's digest.
+- `Wanted` lists the parents of waiting saves that aren't known on their pages. So that a gap is followed to its end, it also lists the unknown parent of a background save (see below) that was taken since its page's last digest, if the page remembers a pushed save, waiting or digested, with a lower number than that parent. It changes nothing, and pages with nothing waiting don't slow it down. A revision that you can't fetch stays on the list until its page's digest.
 - `Supply` takes a line in the feed's form, or gives `ErrBadLine`. A revision that's already known is `Replayed` or `Conflicting`. Any other is `Taken` if it's wanted, or if its page has a waiting save with a higher number, so you can supply earlier history too, in any order. Otherwise it's `Unneeded`, and isn't kept.
 - A line that's taken becomes a *background* save, which counts like a save from an earlier digest. It's in no run, and no run is merged across it. It's remembered for as long as the saves that were waiting when it was taken.
 - If the feed was only late, `Push` still accepts that revision as new, and its fields replace the supplied ones.
@@ -164,7 +164,7 @@ These hold for the Stet library's exported calls, for any lines and times. A sav
 The proofs stop at the library's edge. They say nothing of a call that runs out of memory, or of how long a call takes. They also know nothing of a save that hasn't arrived or has been forgotten, or of what hidden content says. So:
 - A replay that's older than `memory` may be digested again.
 - "Survived" only means that no return was seen to undo the edit. An edit that a hidden save put back is still called undone.
-- A digest with no gap and nothing missing may still lack a revert. If two revisions in a row are lost and only the later one is supplied, nothing warns of the earlier one.
+- A digest with no gap and nothing missing may still lack a revert. A lost revision is only wanted if a save since the page's last digest names it as its parent, and lookups go just one revision below a page's pushed saves.
 - A reversal may be in no digest if the save that it removed, or went back to, arrives after the reverting save's digest.
 
 ## What's only tested

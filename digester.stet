@@ -11,7 +11,7 @@ import ./core/page { Arrival, Page, Status, arrival_of, is_expired, is_kept_or_e
 
 pub type Period = Duration where it >= 0s
 
-// A revision that's the parent of a waiting save, and isn't known on that page.
+// A revision that its page's next digest would list as missing. See `Page.is_wanted`.
 pub data Wanted { page: Text, revision: Revision }
 
 pub type Digester {

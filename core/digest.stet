@@ -13,7 +13,7 @@ pub data Digest {
   runs: List<Run>,            // Oldest first. Each of the episode's revisions is in one of them.
   reversals: List<Reversal>,  // Those that the episode's saves made, oldest first.
   disputes: List<Dispute>,    // Those that the episode's reversals began or carried on.
-  missing: List<Revision>,    // The unknown parents of the episode's saves, lowest first.
+  missing: List<Revision>,    // The revisions that were still wanted, lowest first.
 }
 
 // How many times the digest lists a revision.

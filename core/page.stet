@@ -3,6 +3,7 @@
 import ./digest { Digest }
 import ./feed { Revision, Save }
 import ./order
+import ./orphans { Orphans }
 
 // The claims follow each revision through these. A background save was only supplied, and takes
 // the time of its page's next digest, so that it expires with that digest's saves.
@@ -19,16 +20,29 @@ pub type Page {
   pub readonly active_at: Moment?,  // The latest time of any waiting save, if there is one.
 
   // These are kept so that asking and supplying don't go over all of the saves.
-  wanted: Set<Revision>,
+  unknown_parents: Set<Revision>,  // Those of the waiting saves.
+  orphans: Orphans,  // The background saves since the last digest whose parents are unknown.
   highest_waiting: Revision?,
+  lowest_pushed: Revision?,
 }
   claim every revision in @background { @saves.has(revision) }
   claim every revision, _ in @digested_at { @saves.has(revision) }
   claim (@active_at is none) == every revision, _ in @saves { @digested_at.has(revision) }
-  claim every revision: Revision { @wanted.has(revision) == @is_wanted(revision) }
+  claim every revision: Revision {
+    @unknown_parents.has(revision) == (not @saves.has(revision) and @has_waiting_child(revision))
+  }
+  claim every parent: Revision {
+    every child: Revision {
+      @orphans.has(parent, child) == (not @saves.has(parent) and @is_taken_child(child, parent))
+    }
+  }
   claim (@highest_waiting is none) == (@active_at is none)
   claim if @highest_waiting is some(highest) {
     @status(highest) is :waiting(_) and not @has_waiting_above(highest)
+  }
+  claim if @lowest_pushed is some(lowest) { @was_pushed(lowest) }
+  claim every revision, _ in @saves {
+    if @was_pushed(revision) { @lowest_pushed is some(lowest) and lowest <= revision }
   }
 
 pub fn Page.new() -> Page {
@@ -37,8 +51,10 @@ pub fn Page.new() -> Page {
     background: Set(),
     digested_at: Map(),
     active_at: none,
-    wanted: Set(),
+    unknown_parents: Set(),
+    orphans: Orphans.new(),
     highest_waiting: none,
+    lowest_pushed: none,
   }
 }
 
@@ -48,10 +64,25 @@ pub spec fn Page.status(self, revision: Revision) -> Status {
   if @digested_at.get(revision) is some(at) { :digested(save, at) } else { :waiting(save) }
 }
 
-// Says that the revision isn't known, and is the parent of a waiting save.
+// Says that the revision isn't known, and is the parent of a waiting save, or of a background save
+// that was taken since the last digest. The second only counts above a pushed save, so lookups
+// follow a gap to its end, but don't go on through all of the page's history.
 pub spec fn Page.is_wanted(self, revision: Revision) -> Bool {
-  @status(revision) is :unknown
-    and any child, save in @saves { @status(child) is :waiting(_) and save.parent == revision }
+  is_rest_of_gap = (any child: Revision { @is_taken_child(child, revision) })
+    and any lower, _ in @saves {
+      lower < revision and @status(lower) is :waiting(_) | :digested(_, _)
+    }
+
+  @status(revision) is :unknown and (@has_waiting_child(revision) or is_rest_of_gap)
+}
+
+spec fn Page.has_waiting_child(self, revision: Revision) -> Bool {
+  any child, save in @saves { @status(child) is :waiting(_) and save.parent == revision }
+}
+
+// Says that `child` is a background save on `parent`, and was taken since the last digest.
+spec fn Page.is_taken_child(self, child: Revision, parent: Revision) -> Bool {
+  @status(child) is :background(save, none) and save.parent == parent
 }
 
 spec fn Page.has_waiting_above(self, revision: Revision) -> Bool {
@@ -64,10 +95,19 @@ pub spec fn Page.wants_just(self, revisions: [Revision]) -> Bool {
     and every revision: Revision { revisions.has(revision) == @is_wanted(revision) }
 }
 
+fn Page.wants(self, revision: Revision) -> Bool {
+  claim result == @is_wanted(revision)
+
+  is_above_pushed = @lowest_pushed is some(lowest) and lowest < revision
+  @unknown_parents.has(revision) or (is_above_pushed and @orphans.has_parent(revision))
+}
+
 pub fn Page.list_wanted(self) -> List<Revision> {
   claim @wants_just(result)
 
-  @wanted.keys().sorted()
+  var wanted = copy @unknown_parents
+  if @lowest_pushed is some(lowest) { wanted.extend(@orphans.parents_above(lowest)) }
+  wanted.into_list().sorted()
 }
 
 pub fn Page.was_pushed(self, revision: Revision) -> Bool {
@@ -95,17 +135,20 @@ pub fn Page.add(edit self, revision: Revision, take save: Save, now: Moment) -> 
   }
 
   if @background.has(revision) {
+    if @saves[revision].parent is some(parent) { @orphans.remove(parent, revision) }
     @background.swap_remove(revision)
     @digested_at.swap_remove(revision)
   } else if @saves.get(revision) is some(first) {
     return if first == save { :replayed } else { :conflicting }
   }
 
-  if save.parent is some(parent) and not @saves.has(parent) { @wanted.add(parent) }
-  @wanted.swap_remove(revision)  // This comes second, since a save may be its own parent.
+  if save.parent is some(parent) and not @saves.has(parent) { @unknown_parents.add(parent) }
+  @unknown_parents.swap_remove(revision)  // This comes second, since a save may be its own parent.
+  @orphans.remove_children_of(revision)
   @saves[revision] = save
   @active_at = max(now, @active_at else now)
   @highest_waiting = max(revision, @highest_waiting else revision)
+  @lowest_pushed = min(revision, @lowest_pushed else revision)
   :accepted
 }
 
@@ -142,8 +185,10 @@ pub fn Page.supply(edit self, revision: Revision, take save: Save) -> Arrival {
   }
 
   is_earlier = @highest_waiting is some(highest) and revision < highest
-  if not (is_earlier or @wanted.has(revision)) { return :unneeded }
-  @wanted.swap_remove(revision)
+  if not (is_earlier or @wants(revision)) { return :unneeded }
+  if save.parent is some(parent) and not @saves.has(parent) { @orphans.add(parent, revision) }
+  @orphans.remove_children_of(revision)  // This comes second, since a save may be its own parent.
+  @unknown_parents.swap_remove(revision)
   @saves[revision] = save
   @background.add(revision)
   :taken
@@ -186,7 +231,8 @@ pub fn Page.end_episode(edit self, title: Str, now: Moment) -> Digest {
   // New background saves take the digest's time, but aren't in it.
   episode.retain(revision => not @background.has(revision))
   @active_at = none
-  @wanted = Set()
+  @unknown_parents = Set()
+  @orphans = Orphans.new()
   @highest_waiting = none
   digest.summarize(title, @saves, episode, @background, missing)
 }
@@ -212,7 +258,13 @@ pub fn Page.forget(edit self, now: Moment, memory: Duration) {
 
   claim every revision: Revision { not is_expired(@status(revision), now, memory) }
 
+  // With nothing waiting, nothing has been taken since the last digest.
+  prove every parent: Revision {
+    every child: Revision { not @orphans.has(parent, child) }
+  }
+
   @saves.retain((revision, _) => not (@digested_at.get(revision) is some(at) and now - at > memory))
   @background.retain(revision => @saves.has(revision))
   @digested_at.retain((revision, _) => @saves.has(revision))
+  @lowest_pushed = @saves.keys().filter(revision => not @background.has(revision)).min()
 }

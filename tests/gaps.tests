@@ -32,6 +32,35 @@ test "a gap that's partly filled is missing from one digest, and older history i
   expect wanted_by(digester) == []
 }
 
+test "a background save's parent becomes wanted when a lower save is pushed" {
+  var digester = digester_with(["Tea 5 4 Dee 30 d"])
+  supply_all(edit digester, ["Tea 4 3 Cy 20 c", "Tea 1 0 Ann 10 a"])
+  expect wanted_by(digester) == []
+  push_all(edit digester, ["Tea 1 0 Ann 10 a"])
+  expect wanted_by(digester) == ["Tea 3"]
+}
+
+test "a digested save counts as the start of a gap until it's forgotten" {
+  (at, wanted) = each((24 * 60, true), (24 * 60 + 1, false))
+  var digester = digester_with(["Tea 1 0 Ann 10 a"])
+  _ = flush(edit digester)
+  push_all(edit digester, ["Tea 6 5 Eli 40 e"], at: 60)
+  _ = flush(edit digester, at: 60)
+  push_all(edit digester, ["Tea 5 4 Dee 30 d"], at)
+  supply_all(edit digester, ["Tea 4 3 Cy 20 c"])
+  expect wanted_by(digester).has("Tea 3") == wanted
+}
+
+test "a parent is listed once, until pushed lines have replaced each save that named it" {
+  var digester = digester_with(["Tea 1 0 Ann 10 a", "Tea 5 4 Dee 30 d"])
+  supply_all(edit digester, ["Tea 4 2 Cy 20 c", "Tea 3 2 Bo 10 b"])
+  expect wanted_by(digester) == ["Tea 2"]
+  push_all(edit digester, ["Tea 4 3 Cy 20 c"])
+  expect wanted_by(digester) == ["Tea 2"]
+  push_all(edit digester, ["Tea 3 1 Bo 10 b"])
+  expect wanted_by(digester) == []
+}
+
 // A page's true history. Its revisions count from 1, and each is saved on the one before.
 fn made_up_lines(edit rng: random.Rng) -> List<Text> {
   List.filled_by(12, at => "Tea {at + 1} {at} editor{at} 10 {rng.below(5)}")

@@ -122,7 +122,8 @@ test "earlier history is taken in any order, and only while a save is waiting" {
 test "a wanted revision is taken whatever its number, but makes no lower one needed" {
   var digester = digester_with(["Tea 5 9 Ann 1 a"])
   supply_all(edit digester, ["Tea 9 8 Bo 2 b"])
-  expect digester.supply(tabbed("Tea 8 7 Cy 3 c")) == :unneeded
+  expect digester.supply(tabbed("Tea 7 6 Dee 4 d")) == :unneeded
+  supply_all(edit digester, ["Tea 8 7 Cy 3 c"])  // It's 9's parent, and above the pushed 5.
 }
 
 test "a background return undoes what it passed over, and its reversal isn't listed" {

@@ -160,23 +160,23 @@ fn disputes_of(reversals: [Reversal], episode: [Int]) -> List<Dispute> {
   disputes
 }
 
-fn missing_of(saves: [Edit], episode: [Int]) -> List<Revision> {
-  var missing = List<Revision>()
-  for save in saves.filter(each => episode.has(each.revision)) {
-    if save.parent != 0 and parent_of(save, saves) is none { missing.push_unique(save.parent) }
+fn unknown_parents(saves: [Edit], children: [Int]) -> List<Revision> {
+  var parents = List<Revision>()
+  for save in saves.filter(each => children.has(each.revision)) {
+    if save.parent != 0 and parent_of(save, saves) is none { parents.push_unique(save.parent) }
   }
 
-  missing.sorted()
+  parents.sorted()
 }
 
-fn digest_of(saves: [Edit], episode: [Int], background: [Int]) -> Digest {
+fn digest_of(saves: [Edit], episode: [Int], background: [Int], missing: [Revision]) -> Digest {
   reversals = reversals_of(saves)
   Digest {
     page: saves[0].page,
     runs: runs_of(saves, episode, background),
     reversals: reversals.filter(each => episode.has(each.revision)),
     disputes: disputes_of(reversals, episode),
-    missing: missing_of(saves, episode),
+    missing,
   }
 }
 
@@ -199,7 +199,7 @@ fn Model.push(edit self, save: Edit, now: Moment) -> Arrival {
 fn Model.supply(edit self, save: Edit) -> Arrival {
   if @answer_if_known(save) is some(answer) { return answer }
   waiting = @seen.filter(each => each.save.page == save.page and each.is_waiting())
-  is_wanted = waiting.any(each => each.save.parent == save.revision)
+  is_wanted = @wanted_on(save.page).has(save.revision)
   if not is_wanted and waiting.all(each => each.save.revision < save.revision) { return :unneeded }
   @seen.push(Seen { save, pushed: none, digested: none })
   :taken
@@ -218,8 +218,14 @@ fn Model.active(self) -> List<(Moment, Text)> {
 
 fn Model.wanted_on(self, page: Str) -> List<Revision> {
   known = @seen.filter(each => each.save.page == page)
-  waiting = known.filter(each => each.is_waiting())
-  missing_of(known.map(each => each.save), waiting.map(each => each.save.revision))
+  pushed = known.filter(each => each.pushed is not none)
+  children = known.filter(each => {
+    is_newly_taken = each.pushed is none and each.digested is none
+    each.is_waiting()
+      or (is_newly_taken and pushed.any(lower => lower.save.revision < each.save.parent))
+  })
+
+  unknown_parents(known.map(each => each.save), children.map(each => each.save.revision))
 }
 
 fn Model.wanted(self) -> List<Wanted> {
@@ -229,6 +235,7 @@ fn Model.wanted(self) -> List<Wanted> {
 fn Model.digest(edit self, page: Str, now: Moment) -> Digest {
   known = @seen.filter(each => each.save.page == page)
   waiting = known.filter(each => each.is_waiting())
+  missing = @wanted_on(page)
   for edit each in @seen {
     if each.save.page == page and each.digested is none { each.digested = now }
   }
@@ -238,6 +245,7 @@ fn Model.digest(edit self, page: Str, now: Moment) -> Digest {
     in_order(known.map(each => each.save)),
     waiting.map(each => each.save.revision),
     background,
+    missing,
   )
 }
 
@@ -393,7 +401,9 @@ test "every way to link four saves is digested as the model does it, however the
       content: rng.below(2),
     })
 
-    expected = digest_of(in_order(saves), [1, 2, 3, 4], background: [])
+    episode = [1, 2, 3, 4]
+    missing = unknown_parents(saves, episode)
+    expected = digest_of(in_order(saves), episode, background: [], missing: missing)
     for _ in 0..3 {
       rng.shuffle(edit saves)
       var digester = Digester.new(quiet, memory)

@@ -143,7 +143,8 @@ func send(line string, try func(C.digester_Bytes, *C.digester_ArrivalOrBadLine) 
 	return arrivals[code], nil
 }
 
-// A Wanted revision is the parent of a waiting save, and isn't known on that page.
+// A Wanted revision isn't known on its page, and is the parent of a waiting save. If the page remembers
+// a pushed save with a lower number, it may also be the parent of a save Taken since the last digest.
 type Wanted struct {
 	Page     string
 	Revision int64

@@ -53,20 +53,20 @@ func readHistory(path string, log io.Writer) (history, error) {
 	return past, nil
 }
 
-// supply gives d each revision that it wants and the history has. One pass is enough, since a supplied
-// revision makes no other wanted.
+// supply gives d each revision that it wants and the history has, until that makes no more wanted.
 func (past history) supply(d *digester.Digester) error {
-	if len(past) == 0 {
-		return nil
-	}
-	wanted, err := d.Wanted()
-	if err != nil {
-		return err
-	}
-	for _, w := range wanted {
-		if line, ok := past[w]; ok {
-			if _, err := d.Supply(line); err != nil {
-				return err
+	for again := len(past) > 0; again; {
+		wanted, err := d.Wanted()
+		if err != nil {
+			return err
+		}
+		again = false
+		for _, w := range wanted {
+			if line, ok := past[w]; ok {
+				if _, err := d.Supply(line); err != nil {
+					return err
+				}
+				again = true
 			}
 		}
 	}
