@@ -91,6 +91,11 @@ fn find_reversals(history: [Revision], saves: Map<Revision, Save>) -> List<Rever
     every other in reversal.reversed { has_undone(reversal.editor, other, history, saves) }
   }
 
+  // Finishing someone's partial revert doesn't count as reversing them.
+  claim every reversal in result {
+    every other in reversal.reversed { opposes(reversal.revision, other, history, saves) }
+  }
+
   claim result.map(reversal => reversal.revision) == reversing_saves(history, saves)
   claim every reversal in result { is_real_reversal(reversal, history, saves) }
   claim every editor: Text {

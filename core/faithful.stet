@@ -185,6 +185,24 @@ spec fn reverses(at: Int, other: Text, history: [Revision], saves: Map<Revision,
   }
 }
 
+// Says that the save `revision` removed a change by `other`, besides any partial revert of theirs
+// that it finished.
+spec fn opposes(
+  revision: Revision,
+  other: Text,
+  history: [Revision],
+  saves: Map<Revision, Save>,
+) -> Bool {
+  fingerprints = fingerprints_of(history, saves)
+  any at in 0..history.size {
+    history[at] == revision and any removed in 0..at {
+      editor_at(removed, history, saves) == other
+        and returns.removes(fingerprints, at, removed)
+        and not returns.finishes(fingerprints, at, removed)
+    }
+  }
+}
+
 // Says that a save by `editor` brought back a fingerprint from before a save by `other`.
 spec fn has_undone(
   editor: Text,

@@ -115,6 +115,14 @@ pub spec fn removes(fingerprints: [Str?], by: Int, at: Int) -> Bool {
   passes_over(fingerprints, by, at) and is_standing(fingerprints, at, by)
 }
 
+// Says that the save at `at` only went back part of the way, since the one at `by` removed both it
+// and the change that it went back to.
+pub spec fn finishes(fingerprints: [Str?], by: Int, at: Int) -> Bool {
+  removes(fingerprints, by, at) and any to in 0..at {
+    is_latest_match(fingerprints, to, at) and removes(fingerprints, by, to)
+  }
+}
+
 spec fn is_standing(fingerprints: [Str?], at: Int, until: Int) -> Bool {
   0 <= at < until <= fingerprints.size
     and (at == 0 or not is_same_content(fingerprints[at], fingerprints[at - 1]))

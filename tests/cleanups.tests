@@ -1,5 +1,6 @@
 // Tests of editors who finish each other's partial reverts.
 
+import random
 import /core/digest { Digest }
 import /core/disputes { Dispute }
 import ./calls { digester_with, flush, push_all }
@@ -47,4 +48,27 @@ test "two people who keep putting back their own content are in one" {
     "Bo reversed Cy in 6, back to 4",
     "Cy reversed Bo in 7, back to 3",
   ]
+}
+
+test "however helpers share a cleanup, each reverses just the vandals they remove" (seed: u64) {
+  // Each vandal's fingerprint is their name. `layers` has those whose edits are on the page.
+  var rng = random.new(seed), saves: List<Text> = ["Ann Ann"], layers: List<Text> = ["Ann"]
+  var reversed = List<List<Text>>()
+  for at in 0..30 {
+    var editor: Text = "vandal{at}"
+    if rng.below(2) == 0 {
+      layers.push(editor)
+    } else {
+      // A helper takes off any number of layers, which may be none.
+      editor = ["Bo", "Cy", "Dee"][rng.below(3)]
+      removed = layers.split_off(1 + rng.below(layers.size))
+      if not removed.is_empty() { reversed.push(removed) }
+    }
+
+    saves.push("{editor} {layers[layers.size - 1]}")
+  }
+
+  digest = digest_of(saves)
+  expect digest.reversals.map(reversal => reversal.reversed) == reversed
+  expect digest.disputes == []
 }
