@@ -13,6 +13,7 @@ None.
 7. Nobody is said to be in a dispute unless they reversed someone who also reversed them.
 8. A revision that was only supplied is in no run of any digest.
 9. A gap between pushed saves that lookups only partly fill shows as missing.
+10. Finishing someone's partial revert doesn't count as reversing them.
 
 ## Other rules
 - A revision is known by its page and its number. Titles, names and fingerprints are compared byte for byte, and a page that's renamed is a new page.

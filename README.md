@@ -156,6 +156,7 @@ These hold for the Stet library's exported calls, for any lines and times. A sav
 - **Saves are never merged across a missing parent or a background save.** A run's saves are all by the editor that it names, each is the parent of the next, and they all survived or were undone together. Neighbors in a digest that fit this are always merged.
 - **Runs are oldest first, with the right sizes.** A gap is shown before a run just when its parent isn't known and an earlier save is.
 - **A digest lists just the reversals that its saves made,** oldest first. Each names its editor, the latest earlier save with the same fingerprint, and each editor whose change it was the first to remove. A save with the same fingerprint as the one before it isn't a change.
+- **But finishing someone's partial revert doesn't reverse them.** Among the changes that one reversal removes, one with the same fingerprint as an earlier one doesn't get its editor named, though another of that editor's changes still can. Disputes count reversals in the same way. Fingerprints don't show why someone went back, so this also spares someone who really preferred that content.
 - **A hidden save is never a return, and nothing returns to it.** The first return that passes over it reverses its editor, even if the save before it is hidden too.
 - **A dispute is reported just when two editors have three or more reversals between them,** with at least one each way, and one in this digest. It's listed once, with the right count.
 - **A poll only digests a page when all of its waiting saves are `quiet` old.** The library gives one digest at a time, until no quiet page is left or, in a flush, no save is waiting. Pages come out longest quiet first, and by title in a tie.
@@ -165,6 +166,7 @@ The proofs stop at the library's edge. They say nothing of a call that runs out 
 - A replay that's older than `memory` may be digested again.
 - "Survived" only means that no return was seen to undo the edit. An edit that a hidden save put back is still called undone.
 - A digest with no gap and nothing missing may still lack a revert. A lost revision is only wanted if a save since the page's last digest names it as its parent, and lookups go just one revision below a page's pushed saves.
+- A partial revert isn't recognized if the save that it went back to is unknown, or if either is hidden, so finishing that one still reverses its editor.
 - A reversal may be in no digest if the save that it removed, or went back to, arrives after the reverting save's digest.
 
 ## What's only tested

@@ -107,7 +107,8 @@ fn find_reversals(history: [Revision], saves: Map<Revision, Save>) -> List<Rever
 
   fingerprints = history.map(revision => saves[revision].fingerprint.map(text => text[..]))
   prove fingerprints == fingerprints_of(history, saves)
-  reversals = returns.find_removals(fingerprints).map(removal => describe(removal, history, saves))
+  reversals = returns.find_removals(fingerprints)
+    .map(removal => describe(removal, fingerprints, history, saves))
   prove every editor: Text {
     every other: Text {
       disputes.times_reversed(editor, other, reversals)
@@ -120,17 +121,31 @@ fn find_reversals(history: [Revision], saves: Map<Revision, Save>) -> List<Rever
   reversals
 }
 
-fn describe(removal: Removal, history: [Revision], saves: Map<Revision, Save>) -> Reversal {
+fn describe(
+  removal: Removal,
+  fingerprints: [Str?],
+  history: [Revision],
+  saves: Map<Revision, Save>,
+) -> Reversal {
   proved require every revision in history { saves.has(revision) }
-  proved require returns.is_real(removal, fingerprints_of(history, saves))
-  proved require returns.is_whole(removal, fingerprints_of(history, saves))
+  proved require fingerprints == fingerprints_of(history, saves)
+  proved require returns.is_real(removal, fingerprints) and returns.is_whole(removal, fingerprints)
+  proved require returns.is_ascending(removal.removed)
   claim is_reversal_at(result, removal.back.at, history, saves)
   claim every other in result.reversed { has_undone(result.editor, other, history, saves) }
+  claim every other in result.reversed { opposes(result.revision, other, history, saves) }
 
+  editors = returns.find_reversed(removal, fingerprints).map(at => saves[history[at]].editor)
+  prove every other: Text {
+    editors.has(other) == reverses(removal.back.at, other, history, saves)
+  }
+
+  reversed = Set.of(editors).into_list()
+  prove every other: Text { reversed.count_of(other) == Int(editors.has(other)) }
   Reversal {
     revision: history[removal.back.at],
     editor: saves[history[removal.back.at]].editor,
     back_to: history[removal.back.to],
-    reversed: Set.of(removal.removed.map(at => saves[history[at]].editor)).into_list(),
+    reversed,
   }
 }

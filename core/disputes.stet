@@ -10,7 +10,10 @@ pub data Reversal {
   revision: Revision,
   editor: Text,
   back_to: Revision,
-  reversed: List<Text>,  // The editors whose changes it removed, who may include its own.
+
+  // The editors whose changes it removed, who may include its own. A change doesn't count if it has
+  // the same fingerprint as an earlier one of those.
+  reversed: List<Text>,
 }
 
 // Two editors, in byte order, and the number of times that either reversed the other.

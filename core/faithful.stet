@@ -148,7 +148,7 @@ spec fn is_real_reversal(
 }
 
 // Says that the reversal is the save at `at`, that it went back to the latest save with the same
-// fingerprint, and that it names each editor whose change it removed, once.
+// fingerprint, and that it names each editor whom it reversed, once.
 spec fn is_reversal_at(
   reversal: Reversal,
   at: Int,
@@ -166,7 +166,7 @@ spec fn is_reversal_at(
     }
 }
 
-// How many saves by `editor` removed a change by `other`.
+// How many saves by `editor` reversed `other`.
 spec fn times_reversed(
   editor: Text,
   other: Text,
@@ -177,10 +177,10 @@ spec fn times_reversed(
     .count(at => editor_at(at, history, saves) == editor and reverses(at, other, history, saves))
 }
 
-// Says that the save at `at` removed a change by `other`.
+// Says that the save at `at` removed a change by `other`, and no earlier one with its content.
 spec fn reverses(at: Int, other: Text, history: [Revision], saves: Map<Revision, Save>) -> Bool {
   any removed in 0..at {
-    returns.removes(fingerprints_of(history, saves), at, removed)
+    returns.reverses(fingerprints_of(history, saves), at, removed)
       and editor_at(removed, history, saves) == other
   }
 }

@@ -136,6 +136,7 @@ pub fn find_removals(fingerprints: [Str?]) -> List<Removal> {
   claim result.map(removal => removal.back.at)
     == range_list(0, fingerprints.size).filter(at => is_reversal(fingerprints, at))
   claim every removal in result { is_whole(removal, fingerprints) }
+  claim every removal in result { is_ascending(removal.removed) }
 
   // Nobody is said to have brought back content that can't be seen.
   claim every removal in result {
@@ -153,10 +154,7 @@ pub fn find_removals(fingerprints: [Str?]) -> List<Removal> {
   var standing = List<Size>(), removals = List<Removal>()
   for at, found in latest_matches(fingerprints) {
     invariant every each in standing { each < at }
-    invariant every i in 0..standing.size {
-      every j in i + 1..standing.size { standing[i] < standing[j] }
-    }
-
+    invariant is_ascending(standing)
     invariant every each in standing { is_standing(fingerprints, each, at) }
     invariant every each in 0..at {
       if is_standing(fingerprints, each, at) { standing.has(each) }
@@ -193,6 +191,47 @@ pub spec fn is_whole(removal: Removal, fingerprints: [Str?]) -> Bool {
   every at in 0..fingerprints.size {
     removal.removed.has(at) == removes(fingerprints, removal.back.at, at)
   }
+}
+
+pub spec fn is_ascending(positions: [Size]) -> Bool {
+  every i in 0..positions.size {
+    every j in i + 1..positions.size { positions[i] < positions[j] }
+  }
+}
+
+// Says that the save at `by` removed the one at `at`, and no earlier one with the same content.
+pub spec fn reverses(fingerprints: [Str?], by: Int, at: Int) -> Bool {
+  removes(fingerprints, by, at) and every earlier in 0..at {
+    not (removes(fingerprints, by, earlier)
+      and is_same_content(fingerprints[earlier], fingerprints[at]))
+  }
+}
+
+// Lists the removed saves whose editors count as reversed. One that repeats an earlier one of them
+// is left out, since it was a partial revert, which this return finished.
+pub fn find_reversed(removal: Removal, fingerprints: [Str?]) -> List<Size> {
+  proved require is_real(removal, fingerprints) and is_whole(removal, fingerprints)
+  proved require is_ascending(removal.removed)
+
+  claim every at in result { is_return_over(fingerprints, removal.back, at) }
+  claim every at in result { not finishes(fingerprints, removal.back.at, at) }
+  claim every at in 0..fingerprints.size {
+    result.has(at) == reverses(fingerprints, removal.back.at, at)
+  }
+
+  matches = latest_matches(removal.removed.map(at => fingerprints[at]))
+  var reversed = List<Size>()
+  for i, at in removal.removed {
+    invariant every each in reversed { reverses(fingerprints, removal.back.at, each) }
+    invariant every each in removal.removed[..i] {
+      if reverses(fingerprints, removal.back.at, each) { reversed.has(each) }
+    }
+
+    prove (matches[i] is none) == reverses(fingerprints, removal.back.at, at)
+    if matches[i] is none { reversed.push(at) }
+  }
+
+  reversed
 }
 
 // For each save, gives the latest earlier one with the same content.

@@ -50,6 +50,16 @@ test "two people who keep putting back their own content are in one" {
   ]
 }
 
+test "someone whose partial revert is finished is still reversed for a later change" {
+  digest = digest_of(["Ann a", "Vic b", "Wes c", "Bo b", "Dee d", "Bo e", "Cy a"])
+  expect reversals_of(digest).last() == "Cy reversed Vic Dee Bo in 7, back to 1"
+}
+
+test "a partial revert isn't recognized if its content is hidden" {
+  digest = digest_of(["Ann a", "Vic ", "Wes c", "Bo ", "Cy a"])
+  expect reversals_of(digest) == ["Cy reversed Vic Wes Bo in 5, back to 1"]
+}
+
 test "however helpers share a cleanup, each reverses just the vandals they remove" (seed: u64) {
   // Each vandal's fingerprint is their name. `layers` has those whose edits are on the page.
   var rng = random.new(seed), saves: List<Text> = ["Ann Ann"], layers: List<Text> = ["Ann"]

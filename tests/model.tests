@@ -124,11 +124,13 @@ fn reversals_of(saves: [Edit]) -> List<Reversal> {
   var reversals = List<Reversal>(), removed = List<Int>()
   for at, save in saves {
     to = latest_match(saves, at) else continue
-    var reversed = List<Text>()
+    var reversed = List<Text>(), changes = List<Edit>()
     for between in to + 1..at {
       if removed.has(between) or saves[between].repeats(saves[between - 1]) { continue }
       removed.push(between)
-      reversed.push_unique(saves[between].editor)
+      change = saves[between]
+      if not changes.any(earlier => change.repeats(earlier)) { reversed.push_unique(change.editor) }
+      changes.push(change)
     }
 
     if reversed.is_empty() { continue }

@@ -38,7 +38,10 @@ type Reversal struct {
 	Revision int64
 	Editor   string
 	BackTo   int64
-	Reversed []string // The editors whose changes it removed, who may include its own.
+
+	// The editors whose changes it removed, who may include its own. A change doesn't count if it has
+	// the same fingerprint as an earlier one of those.
+	Reversed []string
 }
 
 // A Dispute is two editors who kept reversing each other.
