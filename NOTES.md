@@ -43,7 +43,7 @@ None.
 - A dispute is between two editors. Editors who take turns on one side aren't added together.
 - A dispute counts all of a page's remembered reversals, and is reported by each digest that adds to it. A digest lists its disputes in the order of their first reversals in it.
 - Pages come out longest quiet first, and by title in a tie.
-- The command takes a last line with no ending as whole, so a feed that's cut inside a fingerprint gives that save a wrong one, and one that's cut just after the fifth tab makes it hidden. A byte order mark is part of the first title.
+- The command takes a byte order mark as part of the first title.
 - A background save on another branch splits a run. If Ann saves 1, and then 3 on top of it, and 2 is supplied, her runs are [1] and [3]. A save from an earlier digest in that place leaves [1 3].
 - A background save's parent isn't wanted unless a lower pushed save is remembered, whichever of the two saves came first. So with nothing missing, a return to still older content is only seen if the caller supplies that too.
 - A background save's reversal counts toward a dispute, but isn't listed, so it takes a pushed save's reversal to have the dispute reported.

@@ -28,12 +28,12 @@ That prints:
       survived  "Bo" [111], size 5300
       reversal  "Bo" reversed ["Vic"] in 105, back to 102
 
-This small caller reads standard input for as long as it's open, and takes `-quiet 10m` and `-memory 24h`. It reports a bad line on standard error and carries on. At an interrupt, it stops reading, and digests each whole line that it had read. `go test ./...` runs the Go tests.
+This small caller reads standard input for as long as it's open, and takes `-quiet 10m` and `-memory 24h`. It reports a bad line on standard error and carries on. A last line that doesn't end in LF may have been cut, so it's a bad line, in the feed or the history file below. At an interrupt, the command stops reading, and digests each whole line that it had read, but may not report a cut one. `go test ./...` runs the Go tests.
 
 With `-history FILE`, a file of feed lines stands in for the encyclopedia. Before each poll or flush, the command supplies each wanted revision that the file has (see below), and follows a gap as far as the file goes. A digest that still lacks some ends with a line such as `  missing   [90 108]`. A bad line in the file is reported and skipped. A file that can't be read ends the command with status 1.
 
 ## The feed
-A line is UTF-8, and has six fields with tabs between them. It may end in LF or CR LF.
+A line is UTF-8, and has six fields with tabs between them. It may end in LF or CR LF. The command needs one of those, but a service may push or supply a line with no ending.
 
 | Field | What it is |
 |-|-|

@@ -17,7 +17,7 @@ func TestAHiddenSaveIsPrintedLikeAnyOther(t *testing.T) {
 
 func TestTheHistorySuppliesAHiddenSave(t *testing.T) {
 	const want = "\"Tea\"\n  survived  \"Bo\" [105], size 5200 (+5188)\n"
-	for _, ending := range []string{"\n", "\r\n", ""} {
+	for _, ending := range []string{"\n", "\r\n"} {
 		path := historyFile(t, "Tea 104 90 Vic 12 "+ending)
 		out, log, status := runCommand(t, "Tea 105 104 Bo 5200 a1\n", "-history", path)
 		if out != want || log != "" || status != 0 {

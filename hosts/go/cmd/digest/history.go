@@ -34,7 +34,11 @@ func readHistory(path string, log io.Writer) (history, error) {
 		if line == "" {
 			break // The last line had an ending.
 		}
-		if _, err := checker.Supply(line); errors.Is(err, digester.ErrBadLine) {
+		err := checkEnding(line)
+		if err == nil {
+			_, err = checker.Supply(line)
+		}
+		if errors.Is(err, digester.ErrBadLine) {
 			fmt.Fprintf(log, "%s: line %d: %v\n", path, i+1, err)
 			continue
 		} else if err != nil {

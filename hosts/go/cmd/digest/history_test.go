@@ -61,10 +61,9 @@ const (
 func TestTheHistorySuppliesJustWhatIsWanted(t *testing.T) {
 	for name, c := range map[string]struct{ lines, want string }{
 		"one line":        {original + "\n", withOriginal},
-		"no ending":       {original, withOriginal},
 		"CR LF and zeros": {"Tea 0090 80 Ann 5200 a1\r\n", withOriginal},
 		"a second line":   {original + "\nTea 90 80 Ann 1 z\n", withOriginal},
-		"unwanted lines":  {"Moon 90 80 Cy 1 z\nMoon 108 90 Cy 1 z\nTea 107 105 Vic 12 c3\n" + original, withOriginal},
+		"unwanted lines":  {"Moon 90 80 Cy 1 z\nMoon 108 90 Cy 1 z\nTea 107 105 Vic 12 c3\n" + original + "\n", withOriginal},
 		"an empty file":   {"", withoutHistory + "  missing   [90 108]\n"},
 	} {
 		out, log, status := runCommand(t, idleFeed, "-history", historyFile(t, c.lines))
@@ -91,7 +90,7 @@ func TestMissingIsOnlyPrintedWithAHistoryAndSomethingMissing(t *testing.T) {
 	if out, log, status := runCommand(t, idleFeed); out != withoutHistory || log != "" || status != 0 {
 		t.Errorf("got %d, %q and:\n%s", status, log, out)
 	}
-	out, _, _ := runCommand(t, "Tea 104 90 Vic 12 c3\n", "-history", historyFile(t, original))
+	out, _, _ := runCommand(t, "Tea 104 90 Vic 12 c3\n", "-history", historyFile(t, original+"\n"))
 	if out != "\"Tea\"\n  survived  \"Vic\" [104], size 12 (-5188)\n" {
 		t.Errorf("got %q", out)
 	}
@@ -138,7 +137,7 @@ func TestLargeNumbersOfWantedRevisionsDoNotStallTheFeed(t *testing.T) {
 	for page := range pages {
 		fmt.Fprintf(&feed, "%d 2 1 ann 5 a\n", page)
 	}
-	out, log, status := runCommand(t, feed.String(), "-history", historyFile(t, original))
+	out, log, status := runCommand(t, feed.String(), "-history", historyFile(t, original+"\n"))
 	if got := strings.Count(out, "  missing   [1]\n"); got != pages || log != "" || status != 0 {
 		t.Fatalf("got %d, %q and %d digests", status, log, got)
 	}

@@ -11,6 +11,7 @@ import (
 	"io"
 	"os"
 	"os/signal"
+	"strings"
 	"syscall"
 	"time"
 
@@ -87,6 +88,10 @@ func follow(ctx context.Context, quiet, memory time.Duration, past history, feed
 				return errors.Join(readErr, emit(d.Flush))
 			}
 			number++
+			if err := checkEnding(line); err != nil {
+				fmt.Fprintf(log, "line %d: %v\n", number, err)
+				continue
+			}
 			arrival, err := d.Push(line, time.Now())
 			if errors.Is(err, digester.ErrBadLine) {
 				fmt.Fprintf(log, "line %d: %v\n", number, err)
@@ -137,16 +142,23 @@ func readLines(feed io.Reader, lines chan<- string) error {
 	reader := bufio.NewReader(feed)
 	for {
 		line, err := reader.ReadString('\n')
-		if err != nil && err != io.EOF {
-			return err // The line may have been cut short, so it isn't passed on.
-		}
-		if line != "" {
+		if line != "" && err != errInterrupted {
 			lines <- line
 		}
 		if err == io.EOF {
 			return nil
+		} else if err != nil {
+			return err
 		}
 	}
+}
+
+// checkEnding refuses a line that may have been cut, since half a fingerprint passes for a whole one.
+func checkEnding(line string) error {
+	if !strings.HasSuffix(line, "\n") {
+		return fmt.Errorf("%w: the line has no ending", digester.ErrBadLine)
+	}
+	return nil
 }
 
 // write quotes titles and names, since anyone can choose them and they may hold control characters.

@@ -30,7 +30,7 @@ func TestTheSampleFeed(t *testing.T) {
 }
 
 func TestBadLinesAreReportedAndPassed(t *testing.T) {
-	out, log, err := digestAll(strings.NewReader("junk\nT\x1b\t1\t0\tann\t5\ta\nT\x1b\t1\t0\tbo\t5\ta"))
+	out, log, err := digestAll(strings.NewReader("junk\nT\x1b\t1\t0\tann\t5\ta\nT\x1b\t1\t0\tbo\t5\ta\n"))
 	wantLog := "line 1: bad line: the line doesn't have six fields with tabs between them\n" +
 		"line 3: an earlier line for this revision differs, and stands\n"
 	if err != nil || out != "\"T\\x1b\"\n  survived  \"ann\" [1], size 5 (+5)\n" || log != wantLog {
