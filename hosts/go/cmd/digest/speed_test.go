@@ -1,12 +1,17 @@
 package main
 
 import (
+	"context"
 	"fmt"
+	"io"
 	"regexp"
+	"runtime"
 	"slices"
 	"strings"
 	"testing"
 	"time"
+
+	"digester"
 )
 
 // byTitle sorts printed digests, since which pages tie to the microsecond differs from run to run.
@@ -46,4 +51,58 @@ func TestLargeFeedTakesAtMostHalfAsLongAgainWithAHistory(t *testing.T) {
 		}
 	}
 	t.Fatalf("it took %v, against %v without a history", with, without)
+}
+
+// An idleEnd keeps a feed open for that long, so that the command polls many times.
+type idleEnd time.Duration
+
+func (idle idleEnd) Read([]byte) (int, error) {
+	time.Sleep(time.Duration(idle))
+	return 0, io.EOF
+}
+
+func allocations(t *testing.T, past history, feed string, idle time.Duration) int {
+	var before, after runtime.MemStats
+	runtime.ReadMemStats(&before)
+	lines := io.MultiReader(strings.NewReader(feed), idleEnd(idle))
+	if err := follow(context.Background(), time.Hour, time.Hour, past, lines, io.Discard, io.Discard); err != nil {
+		t.Fatal(err)
+	}
+	runtime.ReadMemStats(&after)
+	return int(after.Mallocs - before.Mallocs)
+}
+
+// Listing a wanted revision allocates, so allocations show work that's repeated, on any machine.
+func TestLargeLookupsTakeAFixedAmountOfWorkForEachLine(t *testing.T) {
+	const saves, mostPerLine = 10_000, 10
+	for name, c := range map[string]struct{ pages, savesWithParentInHistory, gap int }{
+		"nothing found":                {saves, 0, 0},
+		"everything found":             {saves, saves, 0},
+		"a long gap beside many pages": {saves, saves / 2, 500},
+		"a long gap beside many gaps":  {1, 0, 500},
+	} {
+		var feed strings.Builder
+		past := history{{Page: "Tea", Revision: 90}: tabbed(original)} // An empty one is never looked in.
+		line := func(page, revision int) string {
+			return fmt.Sprintf("%d\t%d\t%d\tAnn\t5\ta\n", page, revision, revision-1)
+		}
+		addToHistory := func(page, revision int) {
+			past[digester.Wanted{Page: fmt.Sprint(page), Revision: int64(revision)}] = line(page, revision)
+		}
+		for i := range saves {
+			feed.WriteString(line(i%c.pages, 1000+2*i))
+			if i < c.savesWithParentInHistory {
+				addToHistory(i%c.pages, 999+2*i)
+			}
+		}
+		feed.WriteString(line(0, 1) + line(0, 2+c.gap))
+		for i := range c.gap {
+			addToHistory(0, 2+i)
+		}
+
+		extra := allocations(t, past, feed.String(), 2*time.Second) - allocations(t, nil, feed.String(), 0)
+		if perLine := extra / (saves + len(past)); perLine > mostPerLine {
+			t.Errorf("%s took %d more allocations a line", name, perLine)
+		}
+	}
 }
