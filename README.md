@@ -139,6 +139,7 @@ for now := range ticks {
 Each digest is published at the first tick at which its page is quiet, however long fetches take. A fetch that fails goes to the back of the queue at the next tick. Give `fetch` a timeout, since one that hangs keeps one of the 16 goroutines, and make ticks much shorter than `quiet`, since each tick follows a gap by one more revision.
 
 - `Wanted` lists the parents of waiting saves that aren't known on their pages. So that a gap is followed to its end, it also lists the unknown parent of a background save (see below) that was taken since its page's last digest, if the page remembers a pushed save, waiting or digested, with a lower number than that parent. It changes nothing, and pages with nothing waiting don't slow it down. A revision that you can't fetch stays on the list until its page's digest.
+- If your lookups are instant, as the command's are, you can put them off until just before a poll. `WantedOnQuiet(now)` lists only what's wanted on the pages that `Poll(now)` would digest, and `Wants` says whether one revision is wanted, such as the parent of one that you've just supplied. Other waiting pages slow down neither.
 - `Supply` takes a line in the feed's form, or gives `ErrBadLine`. A revision that's already known is `Replayed` or `Conflicting`. Any other is `Taken` if it's wanted, or if its page has a waiting save with a higher number, so you can supply earlier history too, in any order. Otherwise it's `Unneeded`, and isn't kept.
 - A line that's taken becomes a *background* save, which counts like a save from an earlier digest. It's in no run, and no run is merged across it. It's remembered for as long as the saves that were waiting when it was taken.
 - If the feed was only late, `Push` still accepts that revision as new, and its fields replace the supplied ones.
@@ -149,7 +150,7 @@ These hold for the Stet library's exported calls, for any lines and times. A sav
 - **A line is read just when it has the form above.** Its title, name and fingerprint are kept byte for byte, its content counts as hidden just when the fingerprint is empty, and a line that's refused changes nothing. Only one line ending is dropped, so a second one becomes part of the fingerprint.
 - **Each pushed revision is in exactly one digest while it's remembered, whatever is supplied or hidden.** A pushed line that can be read is accepted just when its revision isn't known on that page, or is only background. Otherwise it's replayed if all of its fields match the first pushed line's, and conflicting if any differs. An accepted revision is in one run of the page's next digest, and of no later one.
 - **A revision that was only supplied is in no run.** A supplied line gets the answer that's described above. Taking it adds a background save, changes no other save, and moves no page's quiet time.
-- **Just the wanted revisions are listed,** once each, with pages in the order of a flush and a page's revisions lowest first. A digest's missing revisions are just those that its page still wanted, lowest first.
+- **Just the wanted revisions are listed,** once each, with pages in the order of a flush and a page's revisions lowest first. Asking about the quiet pages, or about one revision, agrees with that list. A digest's missing revisions are just those that its page still wanted, lowest first.
 - **A save is remembered for `memory` after its digest,** and is then forgotten at the next new save on any page. But a page forgets nothing while it has saves waiting. A background save counts its time from its page's next digest.
 - **The repaired order follows the parent links.** A save comes after its parent, unless they're in a loop. Forks, gaps and loops are ordered as NOTES.md says, and the order in which the saves arrived makes no difference. Unless a save's parent has a higher number, the saves are in the order of their numbers, whatever is missing or forked. "Before", "after" and "newest" below go by this order.
 - **An edit is called undone just when a later save that survives went back to before it.** That save has the fingerprint of the one that it went back to, and the digest names both. An edit is never called undone when its fingerprint is that of the page's newest save.

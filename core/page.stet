@@ -95,7 +95,7 @@ pub spec fn Page.wants_just(self, revisions: [Revision]) -> Bool {
     and every revision: Revision { revisions.has(revision) == @is_wanted(revision) }
 }
 
-fn Page.wants(self, revision: Revision) -> Bool {
+pub fn Page.wants(self, revision: Revision) -> Bool {
   claim result == @is_wanted(revision)
 
   is_above_pushed = @lowest_pushed is some(lowest) and lowest < revision

@@ -340,6 +340,8 @@ fn compare_on_feed(
     while is_supplied and rng.below(3) > 0 {
       drawn = feed.get(position + 2 - rng.below([8, 30][rng.below(2)])) else continue
       save = garble(edit rng, drawn, links, has_hidden)
+      expect digester.wants(save.page, save.revision)
+        == model.wanted_on(save.page).has(save.revision)
       expect digester.supply(save.line()) == model.supply(save)
       expect digester.wanted() == model.wanted()
     }
@@ -351,6 +353,8 @@ fn compare_on_feed(
       [0m, 0m, 0m, 1m, 1m, 1m, 9m, 10m, 30m][rng.below(9)]
     }
 
+    expect digester.wanted_on_quiet(now)
+      == model.wanted().filter(each => model.active_at(each.page) is some(at) and now - at >= quiet)
     is_flush = position == feed.size + 4 or rng.below(30) == 0
     if is_flush or rng.below(3) > 0 {
       expect drain(edit digester, is_flush, now) == model.drain(is_flush, now)

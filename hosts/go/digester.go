@@ -22,6 +22,7 @@ import (
 	"runtime"
 	"sync"
 	"time"
+	"unicode/utf8"
 	"unsafe"
 )
 
@@ -160,8 +161,51 @@ func (d *Digester) Wanted() ([]Wanted, error) {
 		return nil, ErrClosed
 	}
 
-	err := call(func() C.digester_TryStatus { return C.digester_try_Digester_wanted(&s.heap, &s.handle, &s.wanted) })
+	return list(s, func() C.digester_TryStatus { return C.digester_try_Digester_wanted(&s.heap, &s.handle, &s.wanted) })
+}
+
+// WantedOnQuiet is like Wanted, for just the pages that Poll would digest at now. The others don't
+// slow it down.
+func (d *Digester) WantedOnQuiet(now time.Time) ([]Wanted, error) {
+	d.mutex.Lock()
+	defer d.mutex.Unlock()
+	s := d.state
+	if s == nil {
+		return nil, ErrClosed
+	}
+	at, err := d.moment(now)
 	if err != nil {
+		return nil, err
+	}
+
+	return list(s, func() C.digester_TryStatus {
+		return C.digester_try_Digester_wanted_on_quiet(&s.heap, &s.handle, at, &s.wanted)
+	})
+}
+
+// Wants says whether Wanted would list w, without going over any other revision.
+func (d *Digester) Wants(w Wanted) (bool, error) {
+	d.mutex.Lock()
+	defer d.mutex.Unlock()
+	s := d.state
+	if s == nil {
+		return false, ErrClosed
+	}
+	if w.Revision < 1 || !utf8.ValidString(w.Page) {
+		return false, nil // No line can name it, and the library would stop at it.
+	}
+
+	title := C.digester_Str{data: (*C.char)(unsafe.Pointer(unsafe.StringData(w.Page))), size: C.size_t(len(w.Page))}
+	var wants C.bool
+	err := call(func() C.digester_TryStatus {
+		return C.digester_try_Digester_wants(&s.heap, &s.handle, title, C.int64_t(w.Revision), &wants)
+	})
+	return bool(wants), err
+}
+
+// list makes a call that fills s.wanted, and moves what it gave into Go's memory.
+func list(s *C.state, try func() C.digester_TryStatus) ([]Wanted, error) {
+	if err := call(try); err != nil {
 		return nil, err
 	}
 	wanted := goSlice(&s.wanted.data, s.wanted.size, func(w *C.digester_Wanted) Wanted {

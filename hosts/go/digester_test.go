@@ -196,6 +196,12 @@ func TestMisuseIsAnError(t *testing.T) {
 	if _, err := d.Wanted(); err != ErrClosed {
 		t.Errorf("Wanted gave %v", err)
 	}
+	if _, err := d.WantedOnQuiet(start); err != ErrClosed {
+		t.Errorf("WantedOnQuiet gave %v", err)
+	}
+	if _, err := d.Wants(Wanted{"Tea", 1}); err != ErrClosed {
+		t.Errorf("Wants gave %v", err)
+	}
 	if _, err := d.Supply("Tea\t1\t0\tann\t5\ta"); err != ErrClosed {
 		t.Errorf("Supply gave %v", err)
 	}

@@ -28,6 +28,29 @@ func TestWantedRevisionsReachGo(t *testing.T) {
 	checkWanted(t, d, Wanted{"Café", 11}, Wanted{"Tea", 3}, Wanted{"Tea", math.MaxInt64})
 }
 
+func TestWhatQuietPagesWantReachesGo(t *testing.T) {
+	d := open(t, time.Minute)
+	pushAt(t, d, "Tea 4 3 cy 3 c", start, Accepted)
+	pushAt(t, d, "Café 12 11 cy 5 e", start.Add(time.Microsecond), Accepted)
+	for count := range 3 {
+		now := start.Add(time.Minute + time.Duration(count-1)*time.Microsecond)
+		want := []Wanted{{"Tea", 3}, {"Café", 11}}[:count]
+		if got, err := d.WantedOnQuiet(now); !slices.Equal(got, want) || err != nil {
+			t.Errorf("got %v and %v, not %v", got, err, want)
+		}
+	}
+}
+
+func TestAnyRevisionCanBeAskedAbout(t *testing.T) {
+	d := open(t, time.Minute)
+	push(t, d, "Café 12 11 cy 5 e", Accepted)
+	for _, w := range []Wanted{{"Café", 0}, {"Café", -1}, {"\xff", 11}, {"", 11}, {"Café", 12}, {"Café", 11}} {
+		if got, err := d.Wants(w); got != (w == Wanted{"Café", 11}) || err != nil {
+			t.Errorf("%v gave %v and %v", w, got, err)
+		}
+	}
+}
+
 func TestAskingAgainAndAgainFitsInBoundedMemory(t *testing.T) {
 	d := open(t, 0)
 	d.state.heap.limit = 1 << 20
