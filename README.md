@@ -30,7 +30,7 @@ That prints:
 
 This small caller reads standard input for as long as it's open, and takes `-quiet 10m` and `-memory 24h`. It reports a bad line on standard error and carries on. A last line that doesn't end in LF may have been cut, so it's a bad line, in the feed or the history file below. At an interrupt, the command stops reading, and digests each whole line that it had read, but may not report a cut one. `go test ./...` runs the Go tests.
 
-With `-history FILE`, a file of feed lines stands in for the encyclopedia. Before each poll or flush, the command supplies each wanted revision that the file has (see below), and follows a gap as far as the file goes. A digest that still lacks some ends with a line such as `  missing   [90 108]`. A bad line in the file is reported and skipped. A file that can't be read ends the command with status 1.
+With `-history FILE`, a file of feed lines stands in for the encyclopedia. Just before a page's digest, the command supplies each of its wanted revisions that the file has (see below), and follows a gap as far as the file goes. A digest that still lacks some ends with a line such as `  missing   [90 108]`. A bad line in the file is reported and skipped. A file that can't be read ends the command with status 1.
 
 ## The feed
 A line is UTF-8, and has six fields with tabs between them. It may end in LF or CR LF. The command needs one of those, but a service may push or supply a line with no ending.
@@ -172,7 +172,7 @@ The proofs stop at the library's edge. They say nothing of a call that runs out 
 
 ## What's only tested
 - The order of a digest's disputes and of a reversal's editors, and so that the whole digest is the same however its lines arrived. Whole digests are compared with a plain model's, on feeds that are shuffled and replayed, and have gaps, conflicts, forks, loops and numbers that run against the links, with and without supplied lines and hidden content.
-- That idle pages and digested saves don't slow down asking what's wanted.
+- That idle pages, digested saves and supplied history don't slow down asking what's wanted, and that the time that `-history` adds grows in step with the feed.
 - That no lookup delays a digest in the loop above. It runs for six simulated hours, with fetches that work, fail and hang. Those tests need Go 1.25, and are left out by an older one.
 - Which reason is given for a bad line.
 - All of the Go code. That includes `Poll` and `Flush` collecting every digest, passing on times, `quiet` and `memory` to the microsecond, a system clock that's set, several goroutines at once, freeing each digest, the command's flags, history file and interrupts, and a feed of half a million saves.

@@ -162,3 +162,27 @@ func TestLargeEditWarThatIsHalfBackground(t *testing.T) {
 		t.Fatalf("got %v", disputes)
 	}
 }
+
+// If each call went over the supplied saves, or their parents that aren't wanted, this would take minutes.
+func TestLargeGapIsFollowedBesideScatteredHistory(t *testing.T) {
+	const first, last = 200_000, 400_000
+	d := open(t, time.Minute)
+	for _, r := range []int{first, last} {
+		if _, err := d.Push(line(1, r, r-1, 1, r), start); err != nil {
+			t.Fatal(err)
+		}
+	}
+	for r := 1; r < first; r += 2 {
+		supply(t, d, line(1, r, r-1, 1, r), Taken)
+	}
+
+	began := time.Now()
+	for r := last - 1; r > first; r-- {
+		checkWanted(t, d, Wanted{"Article number 1", int64(r)})
+		supply(t, d, line(1, r, r-1, 1, r), Taken)
+		if time.Since(began) > 20*time.Second {
+			t.Fatalf("only %d revisions were supplied in 20 seconds", last-r)
+		}
+	}
+	checkWanted(t, d)
+}

@@ -7,6 +7,7 @@ import (
 	"os"
 	"strconv"
 	"strings"
+	"time"
 
 	"digester"
 )
@@ -57,22 +58,55 @@ func readHistory(path string, log io.Writer) (history, error) {
 	return past, nil
 }
 
-// supply gives d each revision that it wants and the history has, until that makes no more wanted.
-func (past history) supply(d *digester.Digester) error {
-	for again := len(past) > 0; again; {
-		wanted, err := d.Wanted()
-		if err != nil {
+// poll only looks up the pages that it digests, so no page's wanted revisions are gone over twice.
+func (past history) poll(d *digester.Digester, now time.Time) ([]digester.Digest, error) {
+	if err := past.supply(d, func() ([]digester.Wanted, error) { return d.WantedOnQuiet(now) }); err != nil {
+		return nil, err
+	}
+	return d.Poll(now)
+}
+
+func (past history) flush(d *digester.Digester, now time.Time) ([]digester.Digest, error) {
+	if err := past.supply(d, d.Wanted); err != nil {
+		return nil, err
+	}
+	return d.Flush(now)
+}
+
+// supply gives d what the history has of the listed revisions, and of those that they make wanted.
+func (past history) supply(d *digester.Digester, list func() ([]digester.Wanted, error)) error {
+	if len(past) == 0 {
+		return nil
+	}
+	wanted, err := list()
+	if err != nil {
+		return err
+	}
+	for _, w := range wanted {
+		if err := past.supplyChain(d, w); err != nil {
 			return err
-		}
-		again = false
-		for _, w := range wanted {
-			if line, ok := past[w]; ok {
-				if _, err := d.Supply(line); err != nil {
-					return err
-				}
-				again = true
-			}
 		}
 	}
 	return nil
+}
+
+// supplyChain goes back from w, since a supplied revision can make only its own parent wanted.
+func (past history) supplyChain(d *digester.Digester, w digester.Wanted) error {
+	for {
+		line, ok := past[w]
+		if !ok {
+			return nil
+		}
+		_, err := d.Supply(line)
+		if err != nil {
+			return err
+		}
+		parent := strings.SplitN(line, "\t", 4)[2]
+		if w.Revision, err = strconv.ParseInt(parent, 10, 64); err != nil {
+			return err
+		}
+		if wants, err := d.Wants(w); !wants || err != nil {
+			return err
+		}
+	}
 }

@@ -130,6 +130,30 @@ func TestTheHistoryIsSuppliedBeforeAPoll(t *testing.T) {
 	}
 }
 
+// The feed's lines may be digested together or apart. Either way, the reversal needs both lookups.
+func TestAGapIsFollowedBeforeAPoll(t *testing.T) {
+	past, err := readHistory(historyFile(t, "Tea 3 2 Wes 20 c\nTea 2 1 Vic 99 b\n"), io.Discard)
+	if err != nil {
+		t.Fatal(err)
+	}
+	feed, toFeed := io.Pipe()
+	defer toFeed.Close()
+	printed, out := io.Pipe()
+	go func() { out.CloseWithError(follow(context.Background(), 0, time.Hour, past, feed, out, io.Discard)) }()
+	io.WriteString(toFeed, tabbed("Tea 1 0 Ann 10 a\nTea 4 3 Bo 10 a\n"))
+	var got string
+	for buffer := make([]byte, 1000); !strings.Contains(got, "[4]"); {
+		size, err := printed.Read(buffer)
+		if err != nil {
+			t.Fatal(err)
+		}
+		got += string(buffer[:size])
+	}
+	if !strings.HasSuffix(got, `  reversal  "Bo" reversed ["Vic" "Wes"] in 4, back to 1`+"\n") {
+		t.Fatalf("got:\n%s", got)
+	}
+}
+
 // Asking for this many can take as long as the time between polls.
 func TestLargeNumbersOfWantedRevisionsDoNotStallTheFeed(t *testing.T) {
 	const pages = 600_000

@@ -72,20 +72,16 @@ func follow(ctx context.Context, quiet, memory time.Duration, past history, feed
 	timer := time.NewTimer(pause)
 	defer timer.Stop()
 
-	emit := func(next func(time.Time) ([]digester.Digest, error)) error {
-		if err := past.supply(d); err != nil {
-			return err
-		}
-		digests, err := next(time.Now())
+	emit := func(digests []digester.Digest, err error) error {
 		return errors.Join(err, write(out, digests, past != nil))
 	}
 	for number := 0; ; {
 		select {
 		case line, ok := <-lines:
 			if !ok && readErr == errInterrupted {
-				return emit(d.Flush)
+				return emit(past.flush(d, time.Now()))
 			} else if !ok {
-				return errors.Join(readErr, emit(d.Flush))
+				return errors.Join(readErr, emit(past.flush(d, time.Now())))
 			}
 			number++
 			if err := checkEnding(line); err != nil {
@@ -101,7 +97,7 @@ func follow(ctx context.Context, quiet, memory time.Duration, past history, feed
 				fmt.Fprintf(log, "line %d: an earlier line for this revision differs, and stands\n", number)
 			}
 		case <-timer.C:
-			if err := emit(d.Poll); err != nil {
+			if err := emit(past.poll(d, time.Now())); err != nil {
 				return err
 			}
 			timer.Reset(pause)
