@@ -69,6 +69,7 @@ fn find_undone(history: [Revision], saves: Map<Revision, Save>) -> Map<Revision,
   prove fingerprints == fingerprints_of(history, saves)
   var undone = Map<Revision, Undo>()
   for at, undoing in returns.find_undoings(fingerprints) {
+    // The saves before `at` are settled.
     invariant every done in 0..at { is_fate(undone.get(history[done]), done, history, saves) }
     invariant every later in at..history.size { not undone.has(history[later]) }
 

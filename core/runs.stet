@@ -190,11 +190,13 @@ fn find_cut_off(
 
   if background.is_empty() { return Set() }
 
-  // `behind` has the saves before the latest background one, which is at `latest`.
   var cut_off = Set<Revision>(), behind = Set<Revision>(), latest = 0
   for at, revision in history {
+    // `behind` has the saves before the latest background one, which is at `latest`.
     invariant every each: Revision { behind.has(each) == history[..latest].has(each) }
     invariant latest == 0 or (latest < at and background.has(history[latest]))
+
+    // No background save has come since.
     invariant every later in latest + 1..at { not background.has(history[later]) }
     invariant every each: Revision {
       cut_off.has(each) == any done in 0..at {

@@ -27,7 +27,6 @@ proof fn counts_agree(
     prove range_list(0, size) == range_list(0, size - 1) + [size - 1]
     if returns.is_reversal(fingerprints_of(history, saves), size - 1) {
       last = reversals.size - 1
-      prove is_reversal_at(reversals[last], size - 1, history, saves)
       prove reversals[last].reversed.has(other) == reverses(size - 1, other, history, saves)
       counts_agree(editor, other, reversals[..last], size - 1, history, saves)
     } else {

@@ -184,7 +184,6 @@ proof fn loops_agree(a: [Revision], b: [Revision], saves: Map<Revision, Save>) {
 
   a_end = first_parent(a, saves)
   b_end = first_parent(b, saves)
-  prove a.has(b[b_end])
   ancestors_agree(a, b, a_end, b_end - a_end, saves)
 }
 
@@ -236,7 +235,6 @@ proof fn starts_agree(a: [Revision], b: [Revision], saves: Map<Revision, Save>) 
   if extra > 0 {
     // This save isn't in `b` twice, so in `a` it closes a loop that has the lowest.
     parent = b[extra - 1]
-    none_is_repeated(b)
     prove is_parent(parent, a[0], saves) and a.has(parent)
     if a.find(parent) is some(at) { loop_starts_at_lowest(a, b, at, b_end, saves) }
   }
