@@ -1,7 +1,8 @@
 # Notes
 
 ## Open questions
-None.
+- **Should a partial revert be spared when the change that it went back to was removed earlier?** Take Ann a, Vic b, Wes c, Bo a, Wes c, Cy b and Bo a. Bo's last save finishes Cy's revert, but removes only Cy's change, since Vic's went in Bo's first. The ticket only compares the changes that one reversal removes, so we say that Bo reversed Cy, and read rule 10 that narrowly.
+- **Should a late save make an older lookup's parent wanted?** Say that 5 is pushed, its parent 4 is supplied, the page is digested, and only then 2 is pushed. The ticket only counts a save that was taken since the last digest, so the lost 3 is missing from neither digest, and we read rule 9 that narrowly.
 
 ## Rules that must always hold
 1. Every pushed revision appears in exactly one digest, even if its content is hidden or a recent part of the feed is replayed, and whatever is supplied and whenever.

@@ -90,7 +90,7 @@ for _, digest := range digests {
 - `Flush` digests every page at once. Call it before `Close`.
 - Goroutines may share a Digester. hosts/go/digest.go describes a digest's fields.
 
-A made-up week at two saves a second (1.2 million, with replays and a day's memory) took 11 seconds and 167 MB. Each digest goes over all that's remembered of its page, so a very short `quiet` with a long `memory` is slow on a busy page.
+A made-up week at two saves a second (1.2 million, with replays and a day's memory) took 13 seconds and 170 MB. Each digest goes over all that's remembered of its page, so a very short `quiet` with a long `memory` is slow on a busy page.
 
 ## Look up what came before
 On a page that has been idle, the digester hasn't seen the content before a vandal's edit, so it would say that the edit and its revert both survived. If your service can fetch a revision, ask what's wanted on each tick, and have other goroutines fetch and supply it, so that no poll waits for them:
@@ -157,7 +157,7 @@ These hold for the Stet library's exported calls, for any lines and times. A sav
 - **Saves are never merged across a missing parent or a background save.** A run's saves are all by the editor that it names, each is the parent of the next, and they all survived or were undone together. Neighbors in a digest that fit this are always merged.
 - **Runs are oldest first, with the right sizes.** A gap is shown before a run just when its parent isn't known and an earlier save is.
 - **A digest lists just the reversals that its saves made,** oldest first. Each names its editor, the latest earlier save with the same fingerprint, and each editor whose change it was the first to remove. A save with the same fingerprint as the one before it isn't a change.
-- **But finishing someone's partial revert doesn't reverse them.** Among the changes that one reversal removes, one with the same fingerprint as an earlier one doesn't get its editor named, though another of that editor's changes still can. Disputes count reversals in the same way. Fingerprints don't show why someone went back, so this also spares someone who really preferred that content.
+- **But a partial revert isn't held against its editor when it's removed along with the change that it went back to.** Among the changes that one reversal removes, one with the same fingerprint as an earlier one doesn't get its editor named, though another of that editor's changes still can. Disputes count reversals in the same way. Fingerprints don't show why someone went back, so this also spares someone who really preferred that content.
 - **A hidden save is never a return, and nothing returns to it.** The first return that passes over it reverses its editor, even if the save before it is hidden too.
 - **A dispute is reported just when two editors have three or more reversals between them,** with at least one each way, and one in this digest. It's listed once, with the right count.
 - **A poll only digests a page when all of its waiting saves are `quiet` old.** The library gives one digest at a time, until no quiet page is left or, in a flush, no save is waiting. Pages come out longest quiet first, and by title in a tie.
@@ -166,8 +166,8 @@ These hold for the Stet library's exported calls, for any lines and times. A sav
 The proofs stop at the library's edge. They say nothing of a call that runs out of memory, or of how long a call takes. They also know nothing of a save that hasn't arrived or has been forgotten, or of what hidden content says. So:
 - A replay that's older than `memory` may be digested again.
 - "Survived" only means that no return was seen to undo the edit. An edit that a hidden save put back is still called undone.
-- A digest with no gap and nothing missing may still lack a revert. A lost revision is only wanted if a save since the page's last digest names it as its parent, and lookups go just one revision below a page's pushed saves.
-- A partial revert isn't recognized if the save that it went back to is unknown, or if either is hidden, so finishing that one still reverses its editor.
+- A digest with no gap and nothing missing may still lack a revert. A lost revision is only wanted if it's the parent of a save that arrived since the page's last digest, and below all of the page's pushed saves, only if that one was pushed.
+- A partial revert isn't recognized if the change that it went back to is unknown or was removed by an earlier reversal, or if either is hidden. Finishing that one still reverses its editor.
 - A reversal may be in no digest if the save that it removed, or went back to, arrives after the reverting save's digest.
 
 ## What's only tested

@@ -60,6 +60,11 @@ test "a partial revert isn't recognized if its content is hidden" {
   expect reversals_of(digest) == ["Cy reversed Vic Wes Bo in 5, back to 1"]
 }
 
+test "nor is one that goes back to a change that an earlier reversal removed" {
+  digest = digest_of(["Ann a", "Vic b", "Wes c", "Bo a", "Wes c", "Cy b", "Bo a"])
+  expect reversals_of(digest).last() == "Bo reversed Cy in 7, back to 4"
+}
+
 test "however helpers share a cleanup, each reverses just the vandals they remove" (seed: u64) {
   // Each vandal's fingerprint is their name. `layers` has those whose edits are on the page.
   var rng = random.new(seed), saves: List<Text> = ["Ann Ann"], layers: List<Text> = ["Ann"]

@@ -40,6 +40,14 @@ test "a background save's parent becomes wanted when a lower save is pushed" {
   expect wanted_by(digester) == ["Tea 3"]
 }
 
+test "but not if the background save was taken before the page's last digest" {
+  var digester = digester_with(["Tea 5 4 Dee 30 d"])
+  supply_all(edit digester, ["Tea 4 3 Cy 20 c"])
+  expect flush(edit digester).missing == []
+  push_all(edit digester, ["Tea 1 0 Ann 10 a", "Tea 2 1 Vic 99 b"])
+  expect flush(edit digester).missing == []
+}
+
 test "a digested save counts as the start of a gap until it's forgotten" {
   (at, wanted) = each((24 * 60, true), (24 * 60 + 1, false))
   var digester = digester_with(["Tea 1 0 Ann 10 a"])
