@@ -22,7 +22,7 @@ func stepped(t *testing.T, now time.Time, step time.Duration) time.Time {
 }
 
 func TestSettingTheClockAheadForgetsNothing(t *testing.T) {
-	d, now := open(t, time.Minute), time.Now()
+	d, now := open(t, time.Minute, time.Hour), time.Now()
 	pushAt(t, d, "Tea 1 0 ann 10 a", now, Accepted)
 	if got, err := d.Flush(now); len(got) != 1 || err != nil {
 		t.Fatalf("got %+v and %v", got, err)
@@ -35,14 +35,8 @@ func TestSettingTheClockAheadForgetsNothing(t *testing.T) {
 // compareClocks fails if passing each time through the clock changes any answer. The times are whole
 // minutes apart, so none is within rounding of the quiet time or the memory.
 func compareClocks(t *testing.T, clock func(time.Time, *rand.Rand) time.Time) {
-	plain, plainErr := New(150*time.Second, 630*time.Second)
-	other, otherErr := New(150*time.Second, 630*time.Second)
-	if err := errors.Join(plainErr, otherErr); err != nil {
-		t.Fatal(err)
-	}
-	defer plain.Close()
-	defer other.Close()
-
+	const quiet, memory = 150 * time.Second, 630 * time.Second
+	plain, other := open(t, quiet, memory), open(t, quiet, memory)
 	random, now := rand.New(rand.NewSource(1)), time.Now()
 	for i := range 5000 {
 		now = now.Add(time.Duration(random.Intn(3)) * time.Minute)
@@ -54,7 +48,7 @@ func compareClocks(t *testing.T, clock func(time.Time, *rand.Rand) time.Time) {
 			case kind < 8:
 				return d.Poll(at)
 			default:
-				return d.Push(line(r%3, r, r-3, r%2, r%4), at)
+				return d.Push(madeUpLine(r%3, r, r-3, r%2, r%4), at)
 			}
 		}
 		want, wantErr := call(plain, now)

@@ -5,39 +5,15 @@ import (
 	"fmt"
 	"math"
 	"reflect"
+	"slices"
 	"strings"
 	"sync"
 	"testing"
 	"time"
 )
 
-var start = time.Date(2027, 1, 7, 12, 0, 0, 0, time.UTC)
-
-func open(t *testing.T, quiet time.Duration) *Digester {
-	t.Helper()
-	d, err := New(quiet, time.Hour)
-	if err != nil {
-		t.Fatal(err)
-	}
-	t.Cleanup(d.Close)
-	return d
-}
-
-func push(t *testing.T, d *Digester, line string, want Arrival) {
-	t.Helper()
-	pushAt(t, d, line, start, want)
-}
-
-// pushAt takes a line with spaces in place of its tabs.
-func pushAt(t *testing.T, d *Digester, line string, now time.Time, want Arrival) {
-	t.Helper()
-	if got, err := d.Push(strings.ReplaceAll(line, " ", "\t"), now); got != want || err != nil {
-		t.Fatalf("%q gave %v and %v, not %v", line, got, err, want)
-	}
-}
-
 func TestEveryFieldReachesGo(t *testing.T) {
-	d := open(t, time.Minute)
+	d := open(t, time.Minute, time.Hour)
 	for _, line := range []string{
 		"Café 17 16 bo 10 a", "Café 11 10 cy 10 a", "Café 13 12 zoë 25 b",
 		"Café 12 11 zoë 20 x", "Café 15 14 zoë 25 b", "Café 14 13 bo 10 a",
@@ -46,7 +22,7 @@ func TestEveryFieldReachesGo(t *testing.T) {
 	}
 	push(t, d, "Café 11 10 cy 10 a", Replayed)
 	push(t, d, "Café 11 10 cy 10 z", Conflicting)
-	if early, err := d.Poll(start.Add(time.Minute - time.Microsecond)); early != nil || err != nil {
+	if early, err := d.Poll(noon.Add(time.Minute - time.Microsecond)); early != nil || err != nil {
 		t.Fatalf("before the page was quiet, got %v and %v", early, err)
 	}
 
@@ -68,7 +44,7 @@ func TestEveryFieldReachesGo(t *testing.T) {
 		Disputes: []Dispute{{First: "bo", Second: "zoë", Reversals: 3}},
 		Missing:  []int64{10, 16},
 	}}
-	got, err := d.Poll(start.Add(time.Minute))
+	got, err := d.Poll(noon.Add(time.Minute))
 	d.Close() // The digests have to outlive the library's memory.
 	if err != nil || !reflect.DeepEqual(got, want) {
 		t.Fatalf("got %+v and %v, not %+v", got, err, want)
@@ -80,13 +56,9 @@ func TestASaveIsRememberedForJustTheMemoryAfterItsDigest(t *testing.T) {
 	for name, drain := range drains {
 		for _, memory := range []time.Duration{0, 1500 * time.Microsecond, time.Hour, 400 * 24 * time.Hour} {
 			t.Run(fmt.Sprint(name, " ", memory), func(t *testing.T) {
-				d, err := New(time.Minute, memory)
-				if err != nil {
-					t.Fatal(err)
-				}
-				defer d.Close()
+				d := open(t, time.Minute, memory)
 				push(t, d, "Tea 1 0 ann 10 a", Accepted)
-				digestedAt := start.Add(5*time.Minute + 7*time.Microsecond)
+				digestedAt := noon.Add(5*time.Minute + 7*time.Microsecond)
 				if got, err := drain(d, digestedAt); len(got) != 1 || err != nil {
 					t.Fatalf("got %+v and %v", got, err)
 				}
@@ -104,7 +76,7 @@ func TestASaveIsRememberedForJustTheMemoryAfterItsDigest(t *testing.T) {
 
 func TestTheBiggestNumbersReachGo(t *testing.T) {
 	const most = math.MaxInt64
-	d := open(t, time.Minute)
+	d := open(t, time.Minute, time.Hour)
 	push(t, d, fmt.Sprintf("Tea %d 0 ann %d a", most-2, most), Accepted)
 	push(t, d, fmt.Sprintf("Tea %d %d vic 0 b", most-1, most-2), Accepted)
 	push(t, d, fmt.Sprintf("Tea %d %d bo %d a", most, most-1, most), Accepted)
@@ -119,19 +91,19 @@ func TestTheBiggestNumbersReachGo(t *testing.T) {
 		},
 		Reversals: []Reversal{{Revision: most, Editor: "bo", BackTo: most - 2, Reversed: []string{"vic"}}},
 	}}
-	if got, err := d.Flush(start); err != nil || !reflect.DeepEqual(got, want) {
+	if got, err := d.Flush(noon); err != nil || !reflect.DeepEqual(got, want) {
 		t.Fatalf("got %+v and %v, not %+v", got, err, want)
 	}
 }
 
 // Each second brings a new page, which is digested at once and is forgotten an hour later.
 func TestAnEndlessFeedFitsInBoundedMemory(t *testing.T) {
-	d := open(t, 0)
+	d := open(t, 0, time.Hour)
 	d.state.heap.limit = 16 << 20
-	title := strings.Repeat("x", 300)
+	longTitle := strings.Repeat("x", 300)
 	for r := 1; r <= 60_000; r++ {
-		now := start.Add(time.Duration(r) * time.Second)
-		pushAt(t, d, fmt.Sprintf("%s%d %d 0 ann 5 a", title, r, r), now, Accepted)
+		now := noon.Add(time.Duration(r) * time.Second)
+		pushAt(t, d, fmt.Sprintf("%s%d %d 0 ann 5 a", longTitle, r, r), now, Accepted)
 		if got, err := d.Poll(now); len(got) != 1 || err != nil {
 			t.Fatalf("revision %d gave %+v and %v", r, got, err)
 		}
@@ -139,15 +111,15 @@ func TestAnEndlessFeedFitsInBoundedMemory(t *testing.T) {
 }
 
 func TestRunningOutOfMemoryIsAnErrorFromThenOn(t *testing.T) {
-	d := open(t, time.Minute)
+	d := open(t, time.Minute, time.Hour)
 	d.state.heap.limit = 1 << 20
 	push(t, d, "Tea 1 0 ann 10 a", Accepted)
-	_, hugeErr := d.Push("Tea\t2\t1\tann\t5\t"+strings.Repeat("b", 2<<20), start)
-	_, pushErr := d.Push("Tea\t3\t2\tann\t5\tc", start)
-	_, pollErr := d.Poll(start)
-	_, flushErr := d.Flush(start)
+	_, hugeErr := d.Push(tabbed("Tea 2 1 ann 5 ")+strings.Repeat("b", 2<<20), noon)
+	_, pushErr := d.Push(tabbed("Tea 3 2 ann 5 c"), noon)
+	_, pollErr := d.Poll(noon)
+	_, flushErr := d.Flush(noon)
 	_, wantedErr := d.Wanted()
-	_, supplyErr := d.Supply("Tea\t3\t2\tann\t5\tc")
+	_, supplyErr := d.Supply(tabbed("Tea 3 2 ann 5 c"))
 	for i, err := range []error{hugeErr, pushErr, pollErr, flushErr, wantedErr, supplyErr} {
 		if err == nil || !strings.HasPrefix(err.Error(), "the digester has stopped: ") {
 			t.Errorf("call %d gave %v", i, err)
@@ -156,24 +128,24 @@ func TestRunningOutOfMemoryIsAnErrorFromThenOn(t *testing.T) {
 }
 
 func TestBadInputLosesNothing(t *testing.T) {
-	d := open(t, time.Minute)
+	d := open(t, time.Minute, time.Hour)
 	push(t, d, "Tea 1 0 ann 10 a", Accepted)
 	for line, want := range map[string]string{
 		"":                       "bad line: the line doesn't have six fields with tabs between them",
 		"T\xff\t2\t1\tann\t5\tb": "bad line: the line isn't UTF-8",
 		"Tea\t2\t1\tann\t\t":     "bad line: the size isn't a whole number from 0 to 2^63-1",
 	} {
-		if _, err := d.Push(line, start); !errors.Is(err, ErrBadLine) || err.Error() != want {
+		if _, err := d.Push(line, noon); !errors.Is(err, ErrBadLine) || err.Error() != want {
 			t.Errorf("%q gave %v", line, err)
 		}
 	}
-	if _, err := d.Push("Tea\t2\t1\tann\t5\tb", start.AddDate(20_000, 0, 0)); err == nil {
+	if _, err := d.Push(tabbed("Tea 2 1 ann 5 b"), noon.AddDate(20_000, 0, 0)); err == nil {
 		t.Error("a time out of range was accepted")
 	}
-	if _, err := d.Poll(start.AddDate(-30_000, 0, 0)); err == nil {
+	if _, err := d.Poll(noon.AddDate(-30_000, 0, 0)); err == nil {
 		t.Error("a time out of range was accepted")
 	}
-	if got, err := d.Flush(start); err != nil || len(got) != 1 || len(got[0].Runs[0].Revisions) != 1 {
+	if got, err := d.Flush(noon); err != nil || len(got) != 1 || len(got[0].Runs[0].Revisions) != 1 {
 		t.Errorf("got %+v and %v", got, err)
 	}
 }
@@ -185,31 +157,31 @@ func TestMisuseIsAnError(t *testing.T) {
 	if _, err := New(time.Hour, -time.Nanosecond); err == nil {
 		t.Error("a negative memory was accepted")
 	}
-	d := open(t, time.Minute)
+	d := open(t, time.Minute, time.Hour)
 	d.Close()
-	if _, err := d.Push("Tea\t1\t0\tann\t5\ta", start); err != ErrClosed {
+	if _, err := d.Push(tabbed("Tea 1 0 ann 5 a"), noon); err != ErrClosed {
 		t.Errorf("Push gave %v", err)
 	}
-	if _, err := d.Poll(start); err != ErrClosed {
+	if _, err := d.Poll(noon); err != ErrClosed {
 		t.Errorf("Poll gave %v", err)
 	}
 	if _, err := d.Wanted(); err != ErrClosed {
 		t.Errorf("Wanted gave %v", err)
 	}
-	if _, err := d.WantedOnQuiet(start); err != ErrClosed {
+	if _, err := d.WantedOnQuiet(noon); err != ErrClosed {
 		t.Errorf("WantedOnQuiet gave %v", err)
 	}
 	if _, err := d.Wants(Wanted{"Tea", 1}); err != ErrClosed {
 		t.Errorf("Wants gave %v", err)
 	}
-	if _, err := d.Supply("Tea\t1\t0\tann\t5\ta"); err != ErrClosed {
+	if _, err := d.Supply(tabbed("Tea 1 0 ann 5 a")); err != ErrClosed {
 		t.Errorf("Supply gave %v", err)
 	}
 }
 
 func TestGoroutinesThatPushOneFeedGetEachRevisionOnce(t *testing.T) {
 	const goroutines, revisions, pages = 4, 2000, 50
-	d := open(t, 0)
+	d := open(t, 0, time.Hour)
 	var received [goroutines][]Digest
 	var group sync.WaitGroup
 	for g := range goroutines {
@@ -217,8 +189,8 @@ func TestGoroutinesThatPushOneFeedGetEachRevisionOnce(t *testing.T) {
 		go func() {
 			defer group.Done()
 			for r := 1; r <= revisions; r++ {
-				_, pushErr := d.Push(fmt.Sprintf("p%d\t%d\t%d\tann\t5\tf%d", r%pages, r, max(r-pages, 0), r%3), start)
-				digests, pollErr := d.Poll(start)
+				_, pushErr := d.Push(fmt.Sprintf("p%d\t%d\t%d\tann\t5\tf%d", r%pages, r, max(r-pages, 0), r%3), noon)
+				digests, pollErr := d.Poll(noon)
 				if err := errors.Join(pushErr, pollErr); err != nil {
 					t.Error(err)
 				}
@@ -228,34 +200,22 @@ func TestGoroutinesThatPushOneFeedGetEachRevisionOnce(t *testing.T) {
 	}
 	group.Wait()
 
-	var times [revisions + 1]int
-	for _, digests := range received {
-		for _, digest := range digests {
-			for _, run := range digest.Runs {
-				for _, r := range run.Revisions {
-					times[r]++
-				}
-			}
-		}
-	}
-	for r := 1; r <= revisions; r++ {
-		if times[r] != 1 {
-			t.Fatalf("revision %d is in %d digests", r, times[r])
-		}
-	}
+	c := tally{t, d, make([]int, revisions)}
+	c.count(slices.Concat(received[:]...), nil)
+	c.checkEachOnce()
 }
 
 func TestClosingWhileOthersCallGivesThemErrClosed(t *testing.T) {
 	const goroutines = 4
-	d := open(t, 0)
+	d := open(t, 0, time.Hour)
 	started, stopped := make(chan bool, goroutines), make(chan error, goroutines)
 	for g := range goroutines {
 		go func() {
 			started <- true
 			var err error
 			for r := 1; err == nil && r < 10_000_000; r++ {
-				if _, err = d.Push(fmt.Sprintf("p%d-%d\t1\t0\tann\t5\ta", g, r), start); err == nil {
-					_, err = d.Flush(start)
+				if _, err = d.Push(fmt.Sprintf("p%d-%d\t1\t0\tann\t5\ta", g, r), noon); err == nil {
+					_, err = d.Flush(noon)
 				}
 			}
 			stopped <- err

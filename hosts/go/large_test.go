@@ -7,58 +7,6 @@ import (
 	"time"
 )
 
-// A tally runs a feed through a Digester, and counts the digests that each revision is in.
-type tally struct {
-	t     *testing.T
-	d     *Digester
-	times []int // By revision, from 1.
-}
-
-func newTally(t *testing.T, revisions int) *tally {
-	d, err := New(10*time.Minute, 24*time.Hour)
-	if err != nil {
-		t.Fatal(err)
-	}
-	t.Cleanup(d.Close)
-	return &tally{t, d, make([]int, revisions)}
-}
-
-func (c *tally) push(line string, now time.Time) {
-	c.count(c.d.Poll(now))
-	if _, err := c.d.Push(line, now); err != nil {
-		c.t.Fatal(err)
-	}
-}
-
-func (c *tally) count(digests []Digest, err error) []Digest {
-	if err != nil {
-		c.t.Fatal(err)
-	}
-	for _, digest := range digests {
-		for _, run := range digest.Runs {
-			for _, revision := range run.Revisions {
-				c.times[revision-1]++
-			}
-		}
-	}
-	return digests
-}
-
-// finish returns the last digests, having checked that each revision was in exactly one.
-func (c *tally) finish(now time.Time) []Digest {
-	digests := c.count(c.d.Flush(now))
-	for i, times := range c.times {
-		if times != 1 {
-			c.t.Fatalf("revision %d is in %d digests", i+1, times)
-		}
-	}
-	return digests
-}
-
-func line(page, revision, parent, editor, content int) string {
-	return fmt.Sprintf("Article number %d\t%d\t%d\tEditor %d\t5000\t%040x", page, revision, parent, editor, content)
-}
-
 // This has two saves a second, which is about the rate of English Wikipedia.
 func TestLargeThreeDaysOfSavesWithReplays(t *testing.T) {
 	const revisions, replayed = 3 * 24 * 3600 * 2, 2 * 3600 * 2
@@ -67,11 +15,11 @@ func TestLargeThreeDaysOfSavesWithReplays(t *testing.T) {
 	popular := rand.NewZipf(random, 1.01, 20, 7_000_000)
 	newest := map[int]int{}
 	var recent [replayed]string
-	now := start
+	now := noon
 	for r := 1; r <= revisions; r++ {
 		page := int(popular.Uint64())
 		now = now.Add(time.Second / 2)
-		recent[r%replayed] = line(page, r, newest[page], random.Intn(5), random.Intn(50))
+		recent[r%replayed] = madeUpLine(page, r, newest[page], random.Intn(5), random.Intn(50))
 		newest[page] = r
 		c.push(recent[r%replayed], now)
 		if r%100_000 == 0 {
@@ -87,9 +35,9 @@ func TestLargeEditWarThatArrivesBackward(t *testing.T) {
 	const revisions = 300_000
 	c := newTally(t, revisions)
 	for r := revisions; r >= 1; r-- {
-		c.push(line(1, r, r-1, r%2, r%2), start)
+		c.push(madeUpLine(1, r, r-1, r%2, r%2), noon)
 	}
-	if disputes := c.finish(start)[0].Disputes; len(disputes) != 1 || disputes[0].Reversals != revisions-2 {
+	if disputes := c.finish(noon)[0].Disputes; len(disputes) != 1 || disputes[0].Reversals != revisions-2 {
 		t.Fatalf("got %v", disputes)
 	}
 }
@@ -99,9 +47,9 @@ func TestLargeNestOfReturns(t *testing.T) {
 	const revisions = 300_001
 	c := newTally(t, revisions)
 	for r := 1; r <= revisions; r++ {
-		c.push(line(1, r, r-1, r, min(r, revisions+1-r)), start)
+		c.push(madeUpLine(1, r, r-1, r, min(r, revisions+1-r)), noon)
 	}
-	if reversals := c.finish(start)[0].Reversals; len(reversals) != revisions/2 {
+	if reversals := c.finish(noon)[0].Reversals; len(reversals) != revisions/2 {
 		t.Fatalf("got %d reversals", len(reversals))
 	}
 }
@@ -110,14 +58,14 @@ func TestLargeNestOfReturns(t *testing.T) {
 func TestLargeReturnOverHiddenSavesThatAreReplayed(t *testing.T) {
 	const revisions = 300_000
 	c := newTally(t, revisions)
-	c.push(line(1, 1, 0, 1, 1), start)
+	c.push(madeUpLine(1, 1, 0, 1, 1), noon)
 	for range 2 {
 		for r := 2; r < revisions; r++ {
-			c.push(fmt.Sprintf("Article number 1\t%d\t%d\tEditor %d\t12\t", r, r-1, r), start)
+			c.push(fmt.Sprintf("%s %d %d Editor_%d 12 ", title(1), r, r-1, r), noon)
 		}
 	}
-	c.push(line(1, revisions, revisions-1, revisions, 1), start)
-	if reversals := c.finish(start)[0].Reversals; len(reversals) != 1 || len(reversals[0].Reversed) != revisions-2 {
+	c.push(madeUpLine(1, revisions, revisions-1, revisions, 1), noon)
+	if reversals := c.finish(noon)[0].Reversals; len(reversals) != 1 || len(reversals[0].Reversed) != revisions-2 {
 		t.Fatalf("got %d reversals, or the wrong editors", len(reversals))
 	}
 }
@@ -127,14 +75,14 @@ func TestLargeMemoryDoesNotSlowAsking(t *testing.T) {
 	const idle, busy = 200_000, 200_000
 	c := newTally(t, idle+busy)
 	for r := 1; r <= idle+busy; r++ {
-		c.push(line(min(r, idle+1), r, r-1, 1, r), start)
+		c.push(madeUpLine(min(r, idle+1), r, r-1, 1, r), noon)
 	}
-	c.finish(start)
-	c.push(line(idle+1, 900_001, 900_000, 1, 1), start)
+	c.finish(noon)
+	c.push(madeUpLine(idle+1, 900_001, 900_000, 1, 1), noon)
 
 	began := time.Now()
 	for calls := range 200_000 {
-		checkWanted(t, c.d, Wanted{fmt.Sprint("Article number ", idle+1), 900_000})
+		checkWanted(t, c.d, Wanted{title(idle + 1), 900_000})
 		if time.Since(began) > 20*time.Second {
 			t.Fatalf("only %d calls were made in 20 seconds", calls)
 		}
@@ -144,17 +92,15 @@ func TestLargeMemoryDoesNotSlowAsking(t *testing.T) {
 // The later half is pushed, and the earlier half supplied.
 func TestLargeEditWarThatIsHalfBackground(t *testing.T) {
 	const revisions = 300_000
-	d := open(t, time.Minute)
+	d := open(t, time.Minute, time.Hour)
 	for r := revisions/2 + 1; r <= revisions; r++ {
-		if _, err := d.Push(line(1, r, r-1, r%2, r%2), start); err != nil {
-			t.Fatal(err)
-		}
+		push(t, d, madeUpLine(1, r, r-1, r%2, r%2), Accepted)
 	}
 	for r := 1; r <= revisions/2; r++ {
-		supply(t, d, line(1, r, r-1, r%2, r%2), Taken)
-		supply(t, d, line(1, revisions+r, revisions+r-1, 0, 0), Unneeded)
+		supply(t, d, madeUpLine(1, r, r-1, r%2, r%2), Taken)
+		supply(t, d, madeUpLine(1, revisions+r, revisions+r-1, 0, 0), Unneeded)
 	}
-	digests, err := d.Flush(start)
+	digests, err := d.Flush(noon)
 	if err != nil || len(digests[0].Runs) != revisions/2 {
 		t.Fatalf("got %v, or the wrong runs", err)
 	}
@@ -166,20 +112,18 @@ func TestLargeEditWarThatIsHalfBackground(t *testing.T) {
 // If each call went over the supplied saves, or their parents that aren't wanted, this would take minutes.
 func TestLargeGapIsFollowedBesideScatteredHistory(t *testing.T) {
 	const first, last = 200_000, 400_000
-	d := open(t, time.Minute)
+	d := open(t, time.Minute, time.Hour)
 	for _, r := range []int{first, last} {
-		if _, err := d.Push(line(1, r, r-1, 1, r), start); err != nil {
-			t.Fatal(err)
-		}
+		push(t, d, madeUpLine(1, r, r-1, 1, r), Accepted)
 	}
 	for r := 1; r < first; r += 2 {
-		supply(t, d, line(1, r, r-1, 1, r), Taken)
+		supply(t, d, madeUpLine(1, r, r-1, 1, r), Taken)
 	}
 
 	began := time.Now()
 	for r := last - 1; r > first; r-- {
-		checkWanted(t, d, Wanted{"Article number 1", int64(r)})
-		supply(t, d, line(1, r, r-1, 1, r), Taken)
+		checkWanted(t, d, Wanted{title(1), int64(r)})
+		supply(t, d, madeUpLine(1, r, r-1, 1, r), Taken)
 		if time.Since(began) > 20*time.Second {
 			t.Fatalf("only %d revisions were supplied in 20 seconds", last-r)
 		}

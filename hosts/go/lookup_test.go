@@ -12,15 +12,8 @@ import (
 	"time"
 )
 
-func checkWanted(t *testing.T, d *Digester, want ...Wanted) {
-	t.Helper()
-	if got, err := d.Wanted(); !slices.Equal(got, want) || err != nil {
-		t.Fatalf("got %v and %v, not %v", got, err, want)
-	}
-}
-
 func TestWantedRevisionsReachGo(t *testing.T) {
-	d := open(t, 0)
+	d := open(t, 0, time.Hour)
 	checkWanted(t, d)
 	push(t, d, fmt.Sprintf("Tea 7 %d ann 1 a", math.MaxInt64), Accepted)
 	push(t, d, "Tea 4 3 cy 3 c", Accepted)
@@ -29,11 +22,11 @@ func TestWantedRevisionsReachGo(t *testing.T) {
 }
 
 func TestWhatQuietPagesWantReachesGo(t *testing.T) {
-	d := open(t, time.Minute)
-	pushAt(t, d, "Tea 4 3 cy 3 c", start, Accepted)
-	pushAt(t, d, "Café 12 11 cy 5 e", start.Add(time.Microsecond), Accepted)
+	d := open(t, time.Minute, time.Hour)
+	pushAt(t, d, "Tea 4 3 cy 3 c", noon, Accepted)
+	pushAt(t, d, "Café 12 11 cy 5 e", noon.Add(time.Microsecond), Accepted)
 	for count := range 3 {
-		now := start.Add(time.Minute + time.Duration(count-1)*time.Microsecond)
+		now := noon.Add(time.Minute + time.Duration(count-1)*time.Microsecond)
 		want := []Wanted{{"Tea", 3}, {"Café", 11}}[:count]
 		if got, err := d.WantedOnQuiet(now); !slices.Equal(got, want) || err != nil {
 			t.Errorf("got %v and %v, not %v", got, err, want)
@@ -42,7 +35,7 @@ func TestWhatQuietPagesWantReachesGo(t *testing.T) {
 }
 
 func TestAnyRevisionCanBeAskedAbout(t *testing.T) {
-	d := open(t, time.Minute)
+	d := open(t, time.Minute, time.Hour)
 	push(t, d, "Café 12 11 cy 5 e", Accepted)
 	for _, w := range []Wanted{{"Café", 0}, {"Café", -1}, {"\xff", 11}, {"", 11}, {"Café", 12}, {"Café", 11}} {
 		if got, err := d.Wants(w); got != (w == Wanted{"Café", 11}) || err != nil {
@@ -52,30 +45,23 @@ func TestAnyRevisionCanBeAskedAbout(t *testing.T) {
 }
 
 func TestAskingAgainAndAgainFitsInBoundedMemory(t *testing.T) {
-	d := open(t, 0)
+	d := open(t, 0, time.Hour)
 	d.state.heap.limit = 1 << 20
-	title := strings.Repeat("x", 300)
-	push(t, d, title+" 2 1 ann 5 a", Accepted)
+	longTitle := strings.Repeat("x", 300)
+	push(t, d, longTitle+" 2 1 ann 5 a", Accepted)
 	for range 20_000 {
-		checkWanted(t, d, Wanted{title, 1})
-	}
-}
-
-func supply(t *testing.T, d *Digester, line string, want Arrival) {
-	t.Helper()
-	if got, err := d.Supply(line); got != want || err != nil {
-		t.Fatalf("%q gave %v and %v, not %v", line, got, err, want)
+		checkWanted(t, d, Wanted{longTitle, 1})
 	}
 }
 
 func TestEachAnswerToASupplyReachesGo(t *testing.T) {
-	d := open(t, time.Minute)
+	d := open(t, time.Minute, time.Hour)
 	push(t, d, "Tea 105 104 Bo 5200 a1", Accepted)
-	supply(t, d, "Tea\t104\t90\tVic\t12\tc3", Taken)
-	supply(t, d, "Tea\t104\t90\tVic\t12\tc3", Replayed)
-	supply(t, d, "Tea\t104\t90\tVic\t13\tc3", Conflicting)
-	supply(t, d, "Tea\t106\t105\tVic\t12\tc3", Unneeded)
-	if _, err := d.Supply("Tea\t80\t70\tCy\t5"); !errors.Is(err, ErrBadLine) {
+	supply(t, d, "Tea 104 90 Vic 12 c3", Taken)
+	supply(t, d, "Tea 104 90 Vic 12 c3", Replayed)
+	supply(t, d, "Tea 104 90 Vic 13 c3", Conflicting)
+	supply(t, d, "Tea 106 105 Vic 12 c3", Unneeded)
+	if _, err := d.Supply(tabbed("Tea 80 70 Cy 5")); !errors.Is(err, ErrBadLine) {
 		t.Errorf("a bad line gave %v", err)
 	}
 	checkWanted(t, d)
@@ -95,12 +81,12 @@ func contents(digests []Digest, err error) string {
 }
 
 func TestSupplyingNeverChangesWhatIsDigestedOrWhen(t *testing.T) {
-	plain, supplied := open(t, 10*time.Minute), open(t, 10*time.Minute)
-	random, now, taken := rand.New(rand.NewSource(1)), start, 0
+	plain, supplied := open(t, 10*time.Minute, time.Hour), open(t, 10*time.Minute, time.Hour)
+	random, now, taken := rand.New(rand.NewSource(1)), noon, 0
 	for i := range 20_000 {
 		now = now.Add(time.Duration(random.Intn(4)) * time.Minute)
 		r := 4 + i/4 + random.Intn(30)
-		text := line(r%3, r, r-3, r%2, random.Intn(3))
+		text := madeUpLine(r%3, r, r-3, r%2, random.Intn(3))
 		var got, want string
 		switch random.Intn(3) {
 		case 0:
@@ -126,8 +112,8 @@ func TestSupplyingNeverChangesWhatIsDigestedOrWhen(t *testing.T) {
 // The feed runs backward, so each save's parent is supplied first. Every third one is never pushed.
 func TestGoroutinesThatSupplyGetJustThePushedRevisionsOnce(t *testing.T) {
 	const goroutines, revisions, pages = 4, 2000, 50
-	d := open(t, 0)
-	lineOf := func(r int) string { return line(r%pages, r, max(r-pages, 0), 1, r%4) }
+	d := open(t, 0, time.Hour)
+	lineOf := func(r int) string { return madeUpLine(r%pages, r, max(r-pages, 0), 1, r%4) }
 	var received [goroutines][]Digest
 	var group sync.WaitGroup
 	for g := range goroutines {
@@ -138,14 +124,14 @@ func TestGoroutinesThatSupplyGetJustThePushedRevisionsOnce(t *testing.T) {
 				if r%3 == 0 {
 					continue
 				}
-				_, pushErr := d.Push(lineOf(r), start)
+				_, pushErr := d.Push(lineOf(r), noon)
 				wanted, wantedErr := d.Wanted()
 				for _, w := range wanted {
 					if _, err := d.Supply(lineOf(int(w.Revision))); err != nil {
 						t.Error(err)
 					}
 				}
-				digests, pollErr := d.Poll(start)
+				digests, pollErr := d.Poll(noon)
 				if err := errors.Join(pushErr, wantedErr, pollErr); err != nil {
 					t.Error(err)
 				}
