@@ -18,10 +18,7 @@ func TestACutLineOfTheFeedIsReportedAndSkipped(t *testing.T) {
   survived  "Vic" [2], size 12 (+2)
 `
 	for _, cut := range []string{"Tea 3 2 Bo 10 a", "Tea 3 2 Bo 10 ", "Tea 3 2 Bo 10 a\r"} {
-		out, log, status := runCommand(t, "Tea 1 0 Ann 10 a1\nTea 2 1 Vic 12 b\n"+cut)
-		if out != want || log != "line 3: "+noEnding || status != 0 {
-			t.Errorf("%q gave %d, %q and:\n%s", cut, status, log, out)
-		}
+		checkCommand(t, outcome{out: want, log: "line 3: " + noEnding}, "Tea 1 0 Ann 10 a1\nTea 2 1 Vic 12 b\n"+cut)
 	}
 }
 
@@ -32,10 +29,7 @@ func TestACutLineOfTheHistoryIsReportedAndSkipped(t *testing.T) {
   missing   [1]
 `
 	path := historyFile(t, "Tea 1 0 Ann 10 a")
-	out, log, status := runCommand(t, "Tea 2 1 Vic 12 b\nTea 3 2 Bo 10 a1\n", "-history", path)
-	if out != want || log != path+": line 1: "+noEnding || status != 0 {
-		t.Fatalf("got %d, %q and:\n%s", status, log, out)
-	}
+	checkCommand(t, outcome{out: want, log: path + ": line 1: " + noEnding}, "Tea 2 1 Vic 12 b\nTea 3 2 Bo 10 a1\n", "-history", path)
 }
 
 // eachCut cuts some lines at every byte. It gives check what's left, the whole lines in that, and the

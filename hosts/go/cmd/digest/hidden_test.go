@@ -9,19 +9,13 @@ func TestAHiddenSaveIsPrintedLikeAnyOther(t *testing.T) {
   survived  "Bo" [105], size 5200 (+5188)
   reversal  "Bo" reversed ["Vic"] in 105, back to 101
 `
-	out, log, status := runCommand(t, "Tea 101 0 Ann 5200 a1\nTea 104 101 Vic 12 \nTea 105 104 Bo 5200 a1\n")
-	if out != want || log != "" || status != 0 {
-		t.Fatalf("got %d, %q and:\n%s", status, log, out)
-	}
+	checkCommand(t, outcome{out: want}, "Tea 101 0 Ann 5200 a1\nTea 104 101 Vic 12 \nTea 105 104 Bo 5200 a1\n")
 }
 
 func TestTheHistorySuppliesAHiddenSave(t *testing.T) {
 	const want = "\"Tea\"\n  survived  \"Bo\" [105], size 5200 (+5188)\n"
 	for _, ending := range []string{"\n", "\r\n"} {
 		path := historyFile(t, "Tea 104 90 Vic 12 "+ending)
-		out, log, status := runCommand(t, "Tea 105 104 Bo 5200 a1\n", "-history", path)
-		if out != want || log != "" || status != 0 {
-			t.Errorf("%q gave %d, %q and:\n%s", ending, status, log, out)
-		}
+		checkCommand(t, outcome{out: want}, "Tea 105 104 Bo 5200 a1\n", "-history", path)
 	}
 }

@@ -7,18 +7,11 @@ import (
 	"fmt"
 	"io"
 	"os"
-	"os/exec"
 	"strings"
 	"testing"
 	"testing/iotest"
 	"time"
 )
-
-func digestAll(feed io.Reader) (out, log string, err error) {
-	var printed, logged strings.Builder
-	err = follow(context.Background(), time.Hour, time.Hour, nil, feed, &printed, &logged)
-	return printed.String(), logged.String(), err
-}
 
 func TestTheSampleFeed(t *testing.T) {
 	feed, feedErr := os.ReadFile("testdata/feed.tsv")
@@ -30,7 +23,7 @@ func TestTheSampleFeed(t *testing.T) {
 }
 
 func TestBadLinesAreReportedAndPassed(t *testing.T) {
-	out, log, err := digestAll(strings.NewReader("junk\nT\x1b\t1\t0\tann\t5\ta\nT\x1b\t1\t0\tbo\t5\ta\n"))
+	out, log, err := digestAll(feedOf("junk\nT\x1b 1 0 ann 5 a\nT\x1b 1 0 bo 5 a\n"))
 	wantLog := "line 1: bad line: the line doesn't have six fields with tabs between them\n" +
 		"line 3: an earlier line for this revision differs, and stands\n"
 	if err != nil || out != "\"T\\x1b\"\n  survived  \"ann\" [1], size 5 (+5)\n" || log != wantLog {
@@ -40,7 +33,7 @@ func TestBadLinesAreReportedAndPassed(t *testing.T) {
 
 func TestABrokenFeedIsFlushedWithoutItsCutLine(t *testing.T) {
 	broken := errors.New("connection reset")
-	feed := strings.NewReader("Tea\t1\t0\tann\t5\tabc\nTea\t2\t1\tann\t5\tab")
+	feed := feedOf("Tea 1 0 ann 5 abc\nTea 2 1 ann 5 ab")
 	out, _, err := digestAll(io.MultiReader(feed, iotest.ErrReader(broken)))
 	if !errors.Is(err, broken) || out != "\"Tea\"\n  survived  \"ann\" [1], size 5 (+5)\n" {
 		t.Fatalf("got %v and %q", err, out)
@@ -48,33 +41,15 @@ func TestABrokenFeedIsFlushedWithoutItsCutLine(t *testing.T) {
 }
 
 func TestAQuietPageIsPrintedWhileTheFeedIsOpen(t *testing.T) {
-	feed, toFeed := io.Pipe()
-	defer toFeed.Close()
-	printed, out := io.Pipe()
-	go func() { out.CloseWithError(follow(context.Background(), 0, time.Hour, nil, feed, out, io.Discard)) }()
-	io.WriteString(toFeed, "Tea\t1\t0\tann\t5\ta\n")
+	printed := followOpenFeed(t, nil, "Tea 1 0 ann 5 a\n")
 	if title, err := bufio.NewReader(printed).ReadString('\n'); title != "\"Tea\"\n" {
 		t.Fatalf("got %q and %v", title, err)
 	}
 }
 
-// With this variable set, the test program is the command.
-const asCommand = "DIGEST_TEST_AS_COMMAND"
-
-func TestMain(m *testing.M) {
-	if os.Getenv(asCommand) != "" {
-		main()
-		return
-	}
-	m.Run()
-}
-
 func TestTheFlagsSetTheQuietTimeAndTheMemory(t *testing.T) {
 	for memory, want := range map[string]int{"1h": 0, "0s": 1} {
-		ctx, cancel := context.WithTimeout(context.Background(), time.Minute)
-		defer cancel()
-		command := exec.CommandContext(ctx, os.Args[0], "-quiet", "0s", "-memory", memory)
-		command.Env = append(os.Environ(), asCommand+"=1")
+		command := newCommand(t, time.Minute, "-quiet", "0s", "-memory", memory)
 		toFeed, feedErr := command.StdinPipe()
 		out, outErr := command.StdoutPipe()
 		if err := errors.Join(feedErr, outErr, command.Start()); err != nil {
@@ -83,10 +58,10 @@ func TestTheFlagsSetTheQuietTimeAndTheMemory(t *testing.T) {
 
 		// Tea is replayed once it has been digested, and another page's save has let it expire.
 		printed := bufio.NewReader(out)
-		io.WriteString(toFeed, "Tea\t1\t0\tann\t5\ta\n")
+		io.WriteString(toFeed, tabbed("Tea 1 0 ann 5 a\n"))
 		title, titleErr := printed.ReadString('\n')
 		time.Sleep(time.Millisecond)
-		io.WriteString(toFeed, "Milk\t2\t0\tbo\t5\ta\nTea\t1\t0\tann\t5\ta\n")
+		io.WriteString(toFeed, tabbed("Milk 2 0 bo 5 a\nTea 1 0 ann 5 a\n"))
 		toFeed.Close()
 		rest, restErr := io.ReadAll(printed)
 		err := errors.Join(titleErr, restErr, command.Wait())
@@ -104,34 +79,31 @@ func (interrupt interrupter) Write(text []byte) (int, error) {
 	return len(text), nil
 }
 
-func TestAnInterruptFlushes(t *testing.T) {
-	feed, toFeed := io.Pipe()
-	defer toFeed.Close()
-	go io.WriteString(toFeed, "Tea\t1\t0\tann\t5\ta\njunk\n")
+// digestInterrupted sends lines that are all taken in one read, and interrupts between the two parts.
+func digestInterrupted(t *testing.T, before, after string) (string, error) {
 	ctx, interrupt := context.WithCancel(context.Background())
 	defer interrupt()
 	var out strings.Builder
-	err := follow(ctx, time.Hour, time.Hour, nil, feed, &out, interrupter(interrupt))
-	if err != nil || out.String() != "\"Tea\"\n  survived  \"ann\" [1], size 5 (+5)\n" {
-		t.Fatalf("got %v and %q", err, out.String())
+	err := follow(ctx, time.Hour, time.Hour, nil, openFeed(t, before+"junk\n"+after), &out, interrupter(interrupt))
+	return out.String(), err
+}
+
+func TestAnInterruptFlushes(t *testing.T) {
+	out, err := digestInterrupted(t, "Tea 1 0 ann 5 a\n", "")
+	if err != nil || out != "\"Tea\"\n  survived  \"ann\" [1], size 5 (+5)\n" {
+		t.Fatalf("got %v and %q", err, out)
 	}
 }
 
-// checkInterrupt sends lines that are all taken in one read, and interrupts after the first few.
+// checkInterrupt counts the saves that are digested, with that many on each side of the interrupt.
 func checkInterrupt(t *testing.T, before, after int) {
 	t.Helper()
 	var lines []string
 	for page := range before + after {
-		lines = append(lines, fmt.Sprintf("%d\t1\t0\tann\t5\ta\n", page))
+		lines = append(lines, fmt.Sprintf("%d 1 0 ann 5 a\n", page))
 	}
-	feed, toFeed := io.Pipe()
-	defer toFeed.Close()
-	go io.WriteString(toFeed, strings.Join(lines[:before], "")+"junk\n"+strings.Join(lines[before:], ""))
-	ctx, interrupt := context.WithCancel(context.Background())
-	defer interrupt()
-	var out strings.Builder
-	err := follow(ctx, time.Hour, time.Hour, nil, feed, &out, interrupter(interrupt))
-	if got := strings.Count(out.String(), "survived"); got != len(lines) || err != nil {
+	out, err := digestInterrupted(t, strings.Join(lines[:before], ""), strings.Join(lines[before:], ""))
+	if got := strings.Count(out, "survived"); got != len(lines) || err != nil {
 		t.Fatalf("an interrupt after %d of %d saves gave %v, and digested %d", before, len(lines), err, got)
 	}
 }

@@ -10,8 +10,6 @@ import (
 	"strings"
 	"testing"
 	"time"
-
-	"digester"
 )
 
 // byTitle sorts printed digests, since which pages tie to the microsecond differs from run to run.
@@ -27,17 +25,17 @@ func TestLargeFeedTakesAtMostHalfAsLongAgainWithAHistory(t *testing.T) {
 	for i := 1; i <= saves; i++ {
 		fmt.Fprintf(&feed, "Article_number_%d %d %d Ann 5 %d\n", i*7919%pages, i+pages, i, i)
 	}
-	path := historyFile(t, original+"\n")
+	path := historyFile(t, original)
 
 	// Each way's fastest run counts, so that a busy moment on the machine doesn't.
 	run := func(fastest *time.Duration, args ...string) string {
 		began := time.Now()
-		out, log, status := runCommand(t, feed.String(), args...)
-		if log != "" || status != 0 {
-			t.Fatalf("got %d and %q", status, log)
+		got := runCommand(t, feed.String(), args...)
+		if got.log != "" || got.status != 0 {
+			t.Fatalf("got %d and %q", got.status, got.log)
 		}
 		*fastest = min(*fastest, time.Since(began))
-		return out
+		return got.out
 	}
 	without, with := time.Hour, time.Hour
 	missing := regexp.MustCompile(`  missing   .*\n`)
@@ -64,7 +62,7 @@ func (idle idleEnd) Read([]byte) (int, error) {
 func allocations(t *testing.T, past history, feed string, idle time.Duration) int {
 	var before, after runtime.MemStats
 	runtime.ReadMemStats(&before)
-	lines := io.MultiReader(strings.NewReader(feed), idleEnd(idle))
+	lines := io.MultiReader(feedOf(feed), idleEnd(idle))
 	if err := follow(context.Background(), time.Hour, time.Hour, past, lines, io.Discard, io.Discard); err != nil {
 		t.Fatal(err)
 	}
@@ -81,25 +79,22 @@ func TestLargeLookupsTakeAFixedAmountOfWorkForEachLine(t *testing.T) {
 		"a long gap beside many pages": {saves, saves / 2, 500},
 		"a long gap beside many gaps":  {1, 0, 500},
 	} {
-		var feed strings.Builder
-		past := history{{Page: "Tea", Revision: 90}: tabbed(original)} // An empty one is never looked in.
+		var feed, earlier strings.Builder
 		line := func(page, revision int) string {
-			return fmt.Sprintf("%d\t%d\t%d\tAnn\t5\ta\n", page, revision, revision-1)
-		}
-		addToHistory := func(page, revision int) {
-			past[digester.Wanted{Page: fmt.Sprint(page), Revision: int64(revision)}] = line(page, revision)
+			return fmt.Sprintf("%d %d %d Ann 5 a\n", page, revision, revision-1)
 		}
 		for i := range saves {
 			feed.WriteString(line(i%c.pages, 1000+2*i))
 			if i < c.savesWithParentInHistory {
-				addToHistory(i%c.pages, 999+2*i)
+				earlier.WriteString(line(i%c.pages, 999+2*i))
 			}
 		}
 		feed.WriteString(line(0, 1) + line(0, 2+c.gap))
 		for i := range c.gap {
-			addToHistory(0, 2+i)
+			earlier.WriteString(line(0, 2+i))
 		}
 
+		past := historyOf(t, original+earlier.String()) // An empty one is never looked in.
 		extra := allocations(t, past, feed.String(), 2*time.Second) - allocations(t, nil, feed.String(), 0)
 		if perLine := extra / (saves + len(past)); perLine > mostPerLine {
 			t.Errorf("%s took %d more allocations a line", name, perLine)
