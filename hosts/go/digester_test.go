@@ -74,6 +74,18 @@ func TestASaveIsRememberedForJustTheMemoryAfterItsDigest(t *testing.T) {
 	}
 }
 
+func TestMemoryCountsFromTheTimeThatAFlushIsGiven(t *testing.T) {
+	for earlier, want := range map[time.Duration]Arrival{25 * time.Hour: Accepted, 0: Replayed} {
+		d := open(t, 10*time.Minute, 24*time.Hour)
+		push(t, d, "Tea 1 0 Ann 10 a", Accepted)
+		if got, err := d.Flush(noon.Add(-earlier)); len(got) != 1 || err != nil {
+			t.Fatalf("got %+v and %v", got, err)
+		}
+		push(t, d, "Pluto 2 0 Cy 5 p", Accepted)
+		push(t, d, "Tea 1 0 Ann 10 a", want)
+	}
+}
+
 func TestTheBiggestNumbersReachGo(t *testing.T) {
 	const most = math.MaxInt64
 	d := open(t, time.Minute, time.Hour)
@@ -119,8 +131,10 @@ func TestRunningOutOfMemoryIsAnErrorFromThenOn(t *testing.T) {
 	_, pollErr := d.Poll(noon)
 	_, flushErr := d.Flush(noon)
 	_, wantedErr := d.Wanted()
+	_, onQuietErr := d.WantedOnQuiet(noon)
+	_, wantsErr := d.Wants(Wanted{"Tea", 1})
 	_, supplyErr := d.Supply(tabbed("Tea 3 2 ann 5 c"))
-	for i, err := range []error{hugeErr, pushErr, pollErr, flushErr, wantedErr, supplyErr} {
+	for i, err := range []error{hugeErr, pushErr, pollErr, flushErr, wantedErr, onQuietErr, wantsErr, supplyErr} {
 		if err == nil || !strings.HasPrefix(err.Error(), "the digester has stopped: ") {
 			t.Errorf("call %d gave %v", i, err)
 		}
@@ -147,6 +161,29 @@ func TestBadInputLosesNothing(t *testing.T) {
 	}
 	if got, err := d.Flush(noon); err != nil || len(got) != 1 || len(got[0].Runs[0].Revisions) != 1 {
 		t.Errorf("got %+v and %v", got, err)
+	}
+}
+
+func TestATimeOutOfRangeChangesNothingAndErrClosedComesFirst(t *testing.T) {
+	d, far := open(t, 10*time.Minute, 24*time.Hour), noon.AddDate(20_000, 0, 0)
+	push(t, d, "Tea 2 1 Ann 10 a", Accepted)
+	if _, err := d.WantedOnQuiet(far); err == nil {
+		t.Error("WantedOnQuiet accepted a time out of range")
+	}
+	if _, err := d.Flush(far); err == nil {
+		t.Error("Flush accepted a time out of range")
+	}
+	got, err := d.WantedOnQuiet(noon.Add(10 * time.Minute))
+	if !slices.Equal(got, []Wanted{{"Tea", 1}}) || err != nil {
+		t.Errorf("got %v and %v", got, err)
+	}
+
+	d.Close()
+	if _, err := d.Flush(far); err != ErrClosed {
+		t.Errorf("Flush gave %v", err)
+	}
+	if _, err := d.Wants(Wanted{"Tea", 0}); err != ErrClosed {
+		t.Errorf("Wants gave %v", err)
 	}
 }
 

@@ -54,6 +54,33 @@ func TestTheHistoryFillsAGapOfSeveralRevisions(t *testing.T) {
 	checkCommand(t, outcome{out: want}, "Tea 1 0 Ann 10 a\nTea 2 1 Vic 99 b\nTea 5 4 Dee 30 d\n", "-history", path)
 }
 
+func TestTheHistoryIsNotFollowedPastWhatIsWanted(t *testing.T) {
+	const want = `"Tea"
+  survived  "Vic" [5], size 12 (-8)
+  survived  "Bo" [6], size 10 (-2)
+`
+	path := historyFile(t, "Tea 4 3 Cy 20 b\nTea 3 0 Ann 10 a\n")
+	checkCommand(t, outcome{out: want}, "Tea 5 4 Vic 12 c\nTea 6 5 Bo 10 a\n", "-history", path)
+}
+
+func TestALoopInTheHistoryEnds(t *testing.T) {
+	const want = `"Tea"
+  survived  "Ann" [1], size 10 (+10)
+  survived  "Dee" [5], size 30 (+10)
+`
+	path := historyFile(t, "Tea 4 3 Cy 20 c\nTea 3 4 Bo 15 b\n")
+	checkCommand(t, outcome{out: want}, "Tea 1 0 Ann 10 a\nTea 5 4 Dee 30 d\n", "-history", path)
+}
+
+func TestAFingerprintInAnotherSpellingIsOtherContent(t *testing.T) {
+	const want = `"Tea"
+  survived  "Vic" [2], size 12 (+2)
+  survived  "Bo" [3], size 10 (-2)
+`
+	path := historyFile(t, "Tea 1 0 Ann 10 A1\n")
+	checkCommand(t, outcome{out: want}, "Tea 2 1 Vic 12 b2\nTea 3 2 Bo 10 a1\n", "-history", path)
+}
+
 func TestMissingIsOnlyPrintedWithAHistoryAndSomethingMissing(t *testing.T) {
 	checkCommand(t, outcome{out: withoutHistory}, idleFeed)
 	checkCommand(t, outcome{out: vandalismWithOriginal}, vandalism, "-history", historyFile(t, original))

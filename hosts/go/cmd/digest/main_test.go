@@ -22,6 +22,26 @@ func TestTheSampleFeed(t *testing.T) {
 	}
 }
 
+func TestARenamedPageIsANewPage(t *testing.T) {
+	const want = `"Chai"
+  survived  "Ann" [1], size 10 (+10)
+  survived  "Vic" [2], size 99 (+89)
+"Tea"
+  survived  "Bo" [3], size 10
+`
+	checkCommand(t, outcome{out: want}, "Chai 1 0 Ann 10 a\nChai 2 1 Vic 99 b\nTea 3 2 Bo 10 a\n")
+}
+
+func TestAnArgumentIsRefused(t *testing.T) {
+	want := outcome{log: "digest: it takes no arguments, and reads the feed from standard input\n", status: 2}
+	checkCommand(t, want, "Tea 1 0 Ann 10 a\n", "feed.tsv")
+}
+
+func TestANegativeQuietTimeIsRefused(t *testing.T) {
+	want := outcome{log: "digest: quiet and memory can't be negative\n", status: 1}
+	checkCommand(t, want, "Tea 1 0 Ann 10 a\n", "-quiet", "-1s")
+}
+
 func TestBadLinesAreReportedAndPassed(t *testing.T) {
 	out, log, err := digestAll(feedOf("junk\nT\x1b 1 0 ann 5 a\nT\x1b 1 0 bo 5 a\n"))
 	wantLog := "line 1: bad line: the line doesn't have six fields with tabs between them\n" +
