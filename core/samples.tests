@@ -3,12 +3,13 @@
 import ./digest { Digest }
 import ./feed { Revision, Save }
 
-// Makes a line from a revision, parent, editor, size and fingerprint with spaces between them.
-pub fn line(page: Str, fields: Str) -> Text { "{page}\t{fields.replace(" ", "\t")}" }
+// Lines are written with spaces in place of their tabs.
+pub fn tabbed(line: Str) -> Text { line.replace(" ", "\t") }
 
+// Each sample is a line without its page.
 pub fn saves_of(samples: [Str]) -> Map<Revision, Save> {
   Map.of(samples, fields => {
-    parsed = feed.parse(line("Tea", fields))
+    parsed = feed.parse(tabbed("Tea {fields}"))
     (parsed.revision, parsed.save)
   })
 }

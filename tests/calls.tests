@@ -1,15 +1,18 @@
 // Lets the examples call a digester in a few words.
 
 import /core/digest { Digest }
+import /core/page { Arrival }
+import /core/samples { runs_of, tabbed }
 import /digester { Digester }
 
 pub fn minute(count: Int) -> Moment { Moment.epoch() + count * 1m }
 
-// Lines are written with spaces in place of their tabs.
-pub fn tabbed(line: Str) -> Text { line.replace(" ", "\t") }
+pub fn push(edit digester: Digester, line: Str, at: Int = 0) -> ignorable Arrival {
+  digester.push(tabbed(line), minute(at))
+}
 
 pub fn push_all(edit digester: Digester, lines: [Str], at: Int = 0) {
-  for line in lines { expect digester.push(tabbed(line), minute(at)) == :accepted }
+  for line in lines { expect push(edit digester, line, at) == :accepted }
 }
 
 pub fn digester_with(lines: [Str]) -> Digester {
@@ -18,8 +21,22 @@ pub fn digester_with(lines: [Str]) -> Digester {
   digester
 }
 
+pub fn supply(edit digester: Digester, line: Str) -> ignorable Arrival {
+  digester.supply(tabbed(line))
+}
+
 pub fn supply_all(edit digester: Digester, lines: [Str]) {
-  for line in lines { expect digester.supply(tabbed(line)) == :taken }
+  for line in lines { expect supply(edit digester, line) == :taken }
+}
+
+// The title and the runs of each page that's quiet.
+pub fn poll(edit digester: Digester, at: Int) -> List<Text> {
+  var digests = List<Text>()
+  while digester.next_quiet(minute(at)) is some(digest) {
+    digests.push("{digest.page}: {runs_of(digest).join("; ")}")
+  }
+
+  digests
 }
 
 // Flushes a digester that has just one page waiting.

@@ -2,7 +2,7 @@
 
 import random
 import /core/samples { runs_of }
-import ./calls { digester_with, flush, push_all, supply_all, tabbed, wanted_by }
+import ./calls { digester_with, flush, push_all, supply, supply_all, wanted_by }
 
 const around_a_gap: List<Text> = ["Tea 1 0 Ann 10 a", "Tea 2 1 Vic 99 b", "Tea 5 4 Dee 30 d"]
 
@@ -81,7 +81,7 @@ test "what's left of any gap between pushed saves is missing, however lines arri
   for _ in 0..rng.below(20) {
     revision = 1 + rng.below(12)
     if rng.below(3) > 0 {
-      _ = digester.supply(tabbed(lines[revision - 1]))
+      supply(edit digester, lines[revision - 1])
     } else if pushed.add(revision) {
       push_all(edit digester, [lines[revision - 1]])
     }

@@ -3,7 +3,9 @@
 import /core/disputes { Reversal }
 import /core/feed { BadLine }
 import /core/samples { runs_of }
-import ./calls { digester_with, flush, minute, push_all, sizes_of, supply_all, tabbed, wanted_by }
+import ./calls {
+  digester_with, flush, minute, push, push_all, sizes_of, supply, supply_all, wanted_by,
+}
 
 test "a return undoes a hidden save, and reverses its editor" {
   var digester =
@@ -26,15 +28,15 @@ test "a hidden save closes a gap, and is merged into its editor's run" {
 
 test "a hidden save is in one digest, and giving or hiding a fingerprint conflicts" {
   var digester = digester_with(["Tea 4 0 Vic 12 "])
-  expect digester.push(tabbed("Tea 4 0 Vic 12 \n"), minute(0)) == :replayed
-  expect digester.push(tabbed("Tea 4 0 Vic 12 c3"), minute(0)) == :conflicting
+  expect push(edit digester, "Tea 4 0 Vic 12 \n") == :replayed
+  expect push(edit digester, "Tea 4 0 Vic 12 c3") == :conflicting
   digest = flush(edit digester)
   expect runs_of(digest) == ["Vic [4]"] and sizes_of(digest) == [(12, 12)]
 
-  expect digester.push(tabbed("Tea 4 0 Vic 12 "), minute(0)) == :replayed
+  expect push(edit digester, "Tea 4 0 Vic 12 ") == :replayed
   expect digester.next_waiting(minute(0)) is none
   push_all(edit digester, ["Tea 5 4 Bo 9 b"])
-  expect digester.push(tabbed("Tea 5 4 Bo 9 "), minute(0)) == :conflicting
+  expect push(edit digester, "Tea 5 4 Bo 9 ") == :conflicting
 }
 
 test "a hidden save can be supplied, and its editor reversed" {
@@ -56,8 +58,8 @@ test "a hidden save still needs five tabs and its other fields" {
     (" 4 3 Vic 12 ", BadLine.no_page),
     ("Tea 4 3 Vic  ", BadLine.bad_size),
   )
-  expect digester.push(tabbed(line), minute(0)) fails problem
-  expect digester.supply(tabbed(line)) fails problem
+  expect push(edit digester, line) fails problem
+  expect supply(edit digester, line) fails problem
   expect digester.next_waiting(minute(0)) is none
 }
 
@@ -87,7 +89,7 @@ test "reverting hidden saves again and again is no dispute" {
 test "a pushed line hides a fingerprint that was supplied" {
   var digester = digester_with(["Tea 2 1 Vic 12 b", "Tea 3 2 Bo 20 a"])
   supply_all(edit digester, ["Tea 1 0 Ann 20 a"])
-  expect digester.supply(tabbed("Tea 1 0 Ann 20 ")) == :conflicting
+  expect supply(edit digester, "Tea 1 0 Ann 20 ") == :conflicting
   push_all(edit digester, ["Tea 1 0 Ann 20 "])
   expect runs_of(flush(edit digester)) == ["Ann [1]", "Vic [2]", "Bo [3]"]
 }
@@ -95,7 +97,7 @@ test "a pushed line hides a fingerprint that was supplied" {
 test "a pushed line gives a fingerprint that was hidden when it was supplied" {
   var digester = digester_with(["Tea 2 1 Vic 12 b", "Tea 3 2 Bo 20 a"])
   supply_all(edit digester, ["Tea 1 0 Ann 20 "])
-  expect digester.supply(tabbed("Tea 1 0 Ann 20 a")) == :conflicting
+  expect supply(edit digester, "Tea 1 0 Ann 20 a") == :conflicting
   push_all(edit digester, ["Tea 1 0 Ann 20 a"])
   expect runs_of(flush(edit digester)) == ["Ann [1]", "Vic [2] undone by 3 to 1", "Bo [3]"]
 }

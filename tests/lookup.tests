@@ -3,7 +3,9 @@
 import /core/disputes { Dispute, Reversal }
 import /core/samples { runs_of }
 import /digester { Digester }
-import ./calls { digester_with, flush, minute, push_all, sizes_of, supply_all, tabbed, wanted_by }
+import ./calls {
+  digester_with, flush, minute, push, push_all, sizes_of, supply, supply_all, wanted_by,
+}
 
 test "each wanted revision is listed once, in the order of a flush and then lowest first" {
   var digester =
@@ -75,7 +77,7 @@ test "a background save closes a gap but is in no run, until it's pushed" {
   expect sizes_of(first) == [(10, 10), (30, 5)] and first.missing == []
 
   push_all(edit digester, ["Tea 102 101 Ann 25 b"])
-  expect digester.push(tabbed("Tea 102 101 Ann 25 b"), minute(0)) == :replayed
+  expect push(edit digester, "Tea 102 101 Ann 25 b") == :replayed
   second = flush(edit digester)
   expect runs_of(second) == ["Ann [102]"] and sizes_of(second) == [(25, 15)]
 }
@@ -90,7 +92,7 @@ test "no run is merged across a background save on another branch" {
 test "a pushed save's fields replace the supplied ones" {
   var digester = digester_with_a_gap_supplied()
   push_all(edit digester, ["Tea 102 101 Ann 20 x"])
-  expect digester.supply(tabbed("Tea 102 101 Ann 25 b")) == :conflicting
+  expect supply(edit digester, "Tea 102 101 Ann 25 b") == :conflicting
   digest = flush(edit digester)
   expect runs_of(digest) == ["Ann [101, 102, 103]"] and sizes_of(digest) == [(30, 30)]
 }
@@ -107,22 +109,22 @@ test "pushing a background save restarts the quiet time, and makes its parent wa
 test "earlier history is taken in any order, and only while a save is waiting" {
   var digester = digester_with([revert])
   supply_all(edit digester, [original, vandalism])
-  expect digester.supply(tabbed(vandalism)) == :replayed
-  expect digester.supply(tabbed(revert)) == :replayed
-  expect digester.supply(tabbed("Tea 106 105 Vic 12 c3")) == :unneeded
-  expect digester.supply(tabbed("Moon 1 0 Cy 5 e")) == :unneeded
-  expect digester.supply(tabbed("Tea 80 70 Cy 5")) fails :not_six_fields
+  expect supply(edit digester, vandalism) == :replayed
+  expect supply(edit digester, revert) == :replayed
+  expect supply(edit digester, "Tea 106 105 Vic 12 c3") == :unneeded
+  expect supply(edit digester, "Moon 1 0 Cy 5 e") == :unneeded
+  expect supply(edit digester, "Tea 80 70 Cy 5") fails :not_six_fields
 
   digest = flush(edit digester)
   expect runs_of(digest) == ["Bo [105]"] and sizes_of(digest) == [(5200, 5188)]
   expect digest.reversals == [bo_reversed_vic]
-  expect digester.supply(tabbed("Tea 80 70 Cy 5 e")) == :unneeded
+  expect supply(edit digester, "Tea 80 70 Cy 5 e") == :unneeded
 }
 
 test "a wanted revision is taken whatever its number, but makes no lower one needed" {
   var digester = digester_with(["Tea 5 9 Ann 1 a"])
   supply_all(edit digester, ["Tea 9 8 Bo 2 b"])
-  expect digester.supply(tabbed("Tea 7 6 Dee 4 d")) == :unneeded
+  expect supply(edit digester, "Tea 7 6 Dee 4 d") == :unneeded
   supply_all(edit digester, ["Tea 8 7 Cy 3 c"])  // It's 9's parent, and above the pushed 5.
 }
 
@@ -164,18 +166,18 @@ test "a background save is remembered for as long as the saves that were waiting
   var digester = digester_after_a_supplied_episode()
   push_all(edit digester, ["Tea 120 105 Cy 5300 d4"], at: last_remembered)
   expect wanted_by(digester) == []
-  expect digester.supply(tabbed(original)) == :replayed
+  expect supply(edit digester, original) == :replayed
 }
 
 test "and it's forgotten with them" {
   var digester = digester_after_a_supplied_episode()
   push_all(edit digester, ["Tea 120 105 Cy 5300 d4"], at: last_remembered + 1)
   expect wanted_by(digester) == ["Tea 105"]
-  expect digester.supply(tabbed(original)) == :taken
+  expect supply(edit digester, original) == :taken
 }
 
 test "pushing a background save makes old saves expire" {
   var digester = digester_after_a_supplied_episode()
   push_all(edit digester, [original], at: last_remembered + 1)
-  expect digester.supply(tabbed(revert)) == :unneeded
+  expect supply(edit digester, revert) == :unneeded
 }
