@@ -1,19 +1,15 @@
-// Compares whole digests with those of a slow, plain model, which calls none of the library's code.
+// A slow, plain model of the digester, which uses the library's types but none of its code.
 
-import random
 import /core/digest { Digest }
 import /core/disputes { Dispute, Reversal }
 import /core/feed { Revision }
 import /core/page { Arrival }
 import /core/runs { Run, Undo }
-import /digester { Digester, Wanted }
+import /digester { Wanted }
+import ./feeds { Edit, pages }
 
-const quiet = 10m
-const memory = 40m
-const pages: List<Text> = ["Milk", "Tea"]
-
-// `content` is none if it's hidden.
-data Edit { page: Text, revision: Int, parent: Int, editor: Text, size: Int, content: Int? }
+pub const quiet = 10m
+pub const memory = 40m
 
 // `pushed` is none for a save that was only supplied. `digested` is its page's next digest.
 data Seen { save: Edit, pushed: Moment?, digested: Moment? }
@@ -21,11 +17,6 @@ data Seen { save: Edit, pushed: Moment?, digested: Moment? }
 fn Seen.is_waiting(self) -> Bool { @pushed is not none and @digested is none }
 
 fn Edit.key(self) -> (Text, Int) { (@page, @revision) }
-
-fn Edit.line(self) -> Text {
-  fingerprint = if @content is some(content) { "{content}" } else { "" }
-  "{@page}\t{@revision}\t{@parent}\t{@editor}\t{@size}\t{fingerprint}"
-}
 
 fn Edit.repeats(self, other: Edit) -> Bool {
   @content is some(mine) and other.content is some(theirs) and mine == theirs
@@ -48,7 +39,7 @@ fn ancestry(save: Edit, saves: [Edit]) -> List<Int> {
 
 // Each save goes with the lowest one that leads back to it, and further back is earlier. But if
 // that one leads back to itself, it comes first.
-fn in_order(saves: [Edit]) -> List<Edit> {
+pub fn in_order(saves: [Edit]) -> List<Edit> {
   var places = List<(Int, (Int, Int))>()
   for end in saves {
     revisions = ancestry(end, saves)
@@ -162,7 +153,7 @@ fn disputes_of(reversals: [Reversal], episode: [Int]) -> List<Dispute> {
   disputes
 }
 
-fn unknown_parents(saves: [Edit], children: [Int]) -> List<Revision> {
+pub fn unknown_parents(saves: [Edit], children: [Int]) -> List<Revision> {
   var parents = List<Revision>()
   for save in saves.filter(each => children.has(each.revision)) {
     if save.parent != 0 and parent_of(save, saves) is none { parents.push_unique(save.parent) }
@@ -171,7 +162,7 @@ fn unknown_parents(saves: [Edit], children: [Int]) -> List<Revision> {
   parents.sorted()
 }
 
-fn digest_of(saves: [Edit], episode: [Int], background: [Int], missing: [Revision]) -> Digest {
+pub fn digest_of(saves: [Edit], episode: [Int], background: [Int], missing: [Revision]) -> Digest {
   reversals = reversals_of(saves)
   Digest {
     page: saves[0].page,
@@ -182,14 +173,16 @@ fn digest_of(saves: [Edit], episode: [Int], background: [Int], missing: [Revisio
   }
 }
 
-type Model { seen: List<Seen> = [] }  // In the order of their arrival.
+pub type Model { seen: List<Seen> }  // In the order of their arrival.
+
+pub fn Model.new() -> Model { Model { seen: [] } }
 
 fn Model.answer_if_known(self, save: Edit) -> Arrival? {
   known = try @seen.first_where(each => each.save.key() == save.key())
   if known.save == save { :replayed } else { :conflicting }
 }
 
-fn Model.push(edit self, save: Edit, now: Moment) -> Arrival {
+pub fn Model.push(edit self, save: Edit, now: Moment) -> Arrival {
   @seen.retain(each => each.pushed is not none or each.save.key() != save.key())
   if @answer_if_known(save) is some(answer) { return answer }
   active = pages.filter(page => @active_at(page) is not none)
@@ -198,7 +191,7 @@ fn Model.push(edit self, save: Edit, now: Moment) -> Arrival {
   :accepted
 }
 
-fn Model.supply(edit self, save: Edit) -> Arrival {
+pub fn Model.supply(edit self, save: Edit) -> Arrival {
   if @answer_if_known(save) is some(answer) { return answer }
   waiting = @seen.filter(each => each.save.page == save.page and each.is_waiting())
   is_wanted = @wanted_on(save.page).has(save.revision)
@@ -218,7 +211,7 @@ fn Model.active(self) -> List<(Moment, Text)> {
   pages.filter_map(page => (try @active_at(page), page)).sorted()
 }
 
-fn Model.wanted_on(self, page: Str) -> List<Revision> {
+pub fn Model.wanted_on(self, page: Str) -> List<Revision> {
   known = @seen.filter(each => each.save.page == page)
   pushed = known.filter(each => each.pushed is not none)
   children = known.filter(each => {
@@ -230,8 +223,12 @@ fn Model.wanted_on(self, page: Str) -> List<Revision> {
   unknown_parents(known.map(each => each.save), children.map(each => each.save.revision))
 }
 
-fn Model.wanted(self) -> List<Wanted> {
+pub fn Model.wanted(self) -> List<Wanted> {
   @active().flat_map(((_, page)) => @wanted_on(page).map(revision => Wanted { page, revision }))
+}
+
+pub fn Model.wanted_on_quiet(self, now: Moment) -> List<Wanted> {
+  @wanted().filter(each => @active_at(each.page) is some(at) and now - at >= quiet)
 }
 
 fn Model.digest(edit self, page: Str, now: Moment) -> Digest {
@@ -251,170 +248,11 @@ fn Model.digest(edit self, page: Str, now: Moment) -> Digest {
   )
 }
 
-fn Model.drain(edit self, is_flush: Bool, now: Moment) -> List<Digest> {
+pub fn Model.drain(edit self, is_flush: Bool, now: Moment) -> List<Digest> {
   var digests = List<Digest>()
   for (at, page) in @active() {
     if is_flush or now - at >= quiet { digests.push(@digest(page, now)) }
   }
 
   digests
-}
-
-fn drain(edit digester: Digester, is_flush: Bool, now: Moment) -> List<Digest> {
-  var digests = List<Digest>()
-  loop {
-    next = if is_flush { digester.next_waiting(now) } else { digester.next_quiet(now) }
-    digests.push(next else return digests)
-  }
-}
-
-// A page's 25 saves, in the order that they were made.
-fn made_up_history(
-  edit rng: random.Rng,
-  page: Str,
-  links: Links,
-  is_renumbered: Bool,
-  has_hidden: Bool = false,
-) -> List<Edit> {
-  var numbers = List.filled_by(25, at => at + 1), history = List<Edit>()
-  if is_renumbered { rng.shuffle(edit numbers) }
-  contents = 2 + rng.below(5)
-  for at, revision in numbers {
-    steps_back = match links {
-      :straight => 1
-      :forked => [1, 1, 1, 2, 3, 5][rng.below(6)]
-      :tangled => [1, 1, 1, 2, 3, 0, -1, -1, -2, 99][rng.below(10)]
-    }
-
-    history.push(Edit {
-      page,
-      revision,
-      parent: numbers.get(at - steps_back) else 0,
-      editor: ["ann", "bo", "cy"][rng.below(3)],
-      size: rng.below(99),
-      content: if has_hidden and rng.below(3) == 0 { none } else { rng.below(contents) },
-    })
-  }
-
-  history
-}
-
-// Tangled links have loops, and saves that create the page again.
-type Links = straight | forked | tangled
-
-// Usually gives the save as it is, but now and then with one field changed.
-fn garble(edit rng: random.Rng, save: Edit, links: Links, has_hidden: Bool) -> Edit {
-  match rng.below(60) {
-    0 => Edit { ..save, editor: "dee" }
-    1 => Edit { ..save, size: save.size + 1 }
-    2 => Edit { ..save, content: (save.content else 0) + 1 }
-    3 if links is not :straight => Edit { ..save, parent: save.parent + 1 }
-    4 if has_hidden => Edit { ..save, content: none }
-    else => save
-  }
-}
-
-fn compare_on_feed(
-  seed: u64,
-  links: Links,
-  is_renumbered: Bool,
-  is_supplied: Bool = false,
-  has_hidden: Bool = false,
-) {
-  var rng = random.new(seed)
-  milk = made_up_history(edit rng, pages[0], links, is_renumbered, has_hidden)
-  tea = made_up_history(edit rng, pages[1], links, is_renumbered, has_hidden)
-  feed = List.filled_by(milk.size, at => [milk[at], tea[at]]).flat_map(pair => pair)
-
-  var digester = Digester.new(quiet, memory), model = Model {}, now = Moment.epoch()
-  for position in 0..feed.size + 5 {
-    // Each line is drawn from the last few, so some come late, some twice and some never.
-    for _ in 0..2 {
-      drawn = feed.get(position - rng.below(6)) else continue
-      save = garble(edit rng, drawn, links, has_hidden)
-      expect digester.push(save.line(), now) == model.push(save, now)
-      expect digester.wanted() == model.wanted()
-    }
-
-    // A supplied line may be long forgotten, or ahead of the feed.
-    while is_supplied and rng.below(3) > 0 {
-      drawn = feed.get(position + 2 - rng.below([8, 30][rng.below(2)])) else continue
-      save = garble(edit rng, drawn, links, has_hidden)
-      expect digester.wants(save.page, save.revision)
-        == model.wanted_on(save.page).has(save.revision)
-      expect digester.supply(save.line()) == model.supply(save)
-      expect digester.wanted() == model.wanted()
-    }
-
-    // Now and then, the caller's clock is set back.
-    now += if rng.below(40) == 0 {
-      -11m
-    } else {
-      [0m, 0m, 0m, 1m, 1m, 1m, 9m, 10m, 30m][rng.below(9)]
-    }
-
-    expect digester.wanted_on_quiet(now)
-      == model.wanted().filter(each => model.active_at(each.page) is some(at) and now - at >= quiet)
-    is_flush = position == feed.size + 4 or rng.below(30) == 0
-    if is_flush or rng.below(3) > 0 {
-      expect drain(edit digester, is_flush, now) == model.drain(is_flush, now)
-    }
-  }
-}
-
-test "a feed that's shuffled, replayed and has gaps is digested as the model does it" (seed: u64) {
-  compare_on_feed(seed, :straight, is_renumbered: false)
-}
-
-test "so is one whose numbers run against its links" (seed: u64) {
-  compare_on_feed(seed, :straight, is_renumbered: true)
-}
-
-test "so is one with forks" (seed: u64, is_renumbered: Bool) {
-  compare_on_feed(seed, :forked, is_renumbered)
-}
-
-test "so is one with loops" (seed: u64, is_renumbered: Bool) {
-  compare_on_feed(seed, :tangled, is_renumbered)
-}
-
-test "so is any of those, with lines supplied" (seed: u64, links: Links, is_renumbered: Bool) {
-  compare_on_feed(seed, links, is_renumbered, is_supplied: true)
-}
-
-test "and with some content hidden" (seed: u64, links: Links, is_renumbered: Bool) {
-  compare_on_feed(seed, links, is_renumbered, is_supplied: each(false, true), has_hidden: true)
-}
-
-test "the model finds the true order of a straight history" (seed: u64) {
-  var rng = random.new(seed)
-  with_gaps = made_up_history(edit rng, "Tea", :straight, false).filter(_ => rng.below(4) > 0)
-  renumbered = made_up_history(edit rng, "Tea", :straight, true)
-  expect in_order(with_gaps.reversed()) == with_gaps
-  expect in_order(renumbered.reversed()) == renumbered
-}
-
-test "every way to link four saves is digested as the model does it, however they arrive" {
-  var rng = random.new(1)
-  for choice in 0..6.pow(4) {
-    // A parent is one of the four, or 0, or the missing revision 5.
-    var saves = List.filled_by(4, at => Edit {
-      page: "Tea",
-      revision: at + 1,
-      parent: choice / 6.pow(at) % 6,
-      editor: ["ann", "bo"][rng.below(2)],
-      size: rng.below(99),
-      content: rng.below(2),
-    })
-
-    episode = [1, 2, 3, 4]
-    missing = unknown_parents(saves, episode)
-    expected = digest_of(in_order(saves), episode, background: [], missing: missing)
-    for _ in 0..3 {
-      rng.shuffle(edit saves)
-      var digester = Digester.new(quiet, memory)
-      for save in saves { _ = digester.push(save.line(), Moment.epoch()) }
-      expect digester.next_waiting(Moment.epoch()) == expected
-    }
-  }
 }
