@@ -1,11 +1,11 @@
 // Makes the digest of one episode on a page.
 
-part faithful, proofs/digest
+part faithful, harms, proofs/digest
 
 import ./disputes { Dispute, Reversal }
 import ./feed { Revision, Save }
 import ./order
-import ./returns { Removal }
+import ./returns { Return, Reversing }
 import ./runs { Run, Undo }
 
 pub data Digest {
@@ -38,8 +38,9 @@ pub fn summarize(
 
   history = order.repair(saves)
   new_revisions = history.filter(revision => episode.has(revision))
-  undone = find_undone(history, saves)
-  reversals = find_reversals(history, saves)
+  fingerprints = list_fingerprints(history, saves)
+  undone = describe_undoings(returns.find_undoings(fingerprints), history, saves)
+  reversals = describe_reversings(returns.find_reversings(fingerprints), history, saves)
   made = Digest {
     page,
     runs: runs.fold(new_revisions, history, saves, undone, background),
@@ -49,26 +50,36 @@ pub fn summarize(
   }
 
   prove every revision in history { (made.count_of(revision) > 0) == episode.has(revision) }
-  prove made.reversals.map(reversal => reversal.revision)
-    == reversing_saves(history, saves).filter(revision => episode.has(revision))
-  prove every revision in reversing_saves(history, saves) { history.has(revision) }
-  prove has_true_reversals(made, history, saves)
+  proof episode_has_true_reversals(made, reversals, episode, history, saves)
   made
 }
 
-fn find_undone(history: [Revision], saves: Map<Revision, Save>) -> Map<Revision, Undo> {
+fn list_fingerprints(history: [Revision], saves: Map<Revision, Save>) -> List<Str?> {
+  proved require every revision in history { saves.has(revision) }
+  claim result == fingerprints_of(history, saves)
+
+  history.map(revision => saves[revision].fingerprint.map(text => text[..]))
+}
+
+// `returns` names saves by their positions. The functions from here on give their revisions and
+// editors.
+fn describe_undoings(
+  undoings: [Return?],
+  history: [Revision],
+  saves: Map<Revision, Save>,
+) -> Map<Revision, Undo> {
   proved require every revision in history { saves.has(revision) }
   proved require every revision: Revision { history.count_of(revision) <= 1 }
+  proved require returns.are_undoings(undoings, fingerprints_of(history, saves))
+  proved require returns.spares_newest_content(undoings, fingerprints_of(history, saves))
   claim every at, revision in history { is_fate(result.get(revision), at, history, saves) }
   claim every revision, undo in result {
     is_undone(revision, undo, history, saves)
       and not returns.is_same_content(content_of(revision, saves), newest_content(history, saves))
   }
 
-  fingerprints = history.map(revision => saves[revision].fingerprint.map(text => text[..]))
-  prove fingerprints == fingerprints_of(history, saves)
   var undone = Map<Revision, Undo>()
-  for at, undoing in returns.find_undoings(fingerprints) {
+  for at, undoing in undoings {
     // The saves before `at` are settled.
     invariant every done in 0..at { is_fate(undone.get(history[done]), done, history, saves) }
     invariant every later in at..history.size { not undone.has(history[later]) }
@@ -86,15 +97,22 @@ fn find_undone(history: [Revision], saves: Map<Revision, Save>) -> Map<Revision,
   undone
 }
 
-fn find_reversals(history: [Revision], saves: Map<Revision, Save>) -> List<Reversal> {
+fn describe_reversings(
+  reversings: [Reversing],
+  history: [Revision],
+  saves: Map<Revision, Save>,
+) -> List<Reversal> {
   proved require every revision in history { saves.has(revision) }
+  proved require returns.are_reversings(reversings, fingerprints_of(history, saves))
   claim every reversal in result {
-    every other in reversal.reversed { has_undone(reversal.editor, other, history, saves) }
+    every other in reversal.reversed { has_gone_back_past(reversal.editor, other, history, saves) }
   }
 
   // Finishing someone's partial revert doesn't count as reversing them.
   claim every reversal in result {
-    every other in reversal.reversed { opposes(reversal.revision, other, history, saves) }
+    every other in reversal.reversed {
+      does_more_than_finish(reversal.revision, other, history, saves)
+    }
   }
 
   claim result.map(reversal => reversal.revision) == reversing_saves(history, saves)
@@ -106,10 +124,7 @@ fn find_reversals(history: [Revision], saves: Map<Revision, Save>) -> List<Rever
     }
   }
 
-  fingerprints = history.map(revision => saves[revision].fingerprint.map(text => text[..]))
-  prove fingerprints == fingerprints_of(history, saves)
-  reversals = returns.find_removals(fingerprints)
-    .map(removal => describe(removal, fingerprints, history, saves))
+  reversals = reversings.map(reversing => describe(reversing, history, saves))
   prove every editor: Text {
     every other: Text {
       disputes.times_reversed(editor, other, reversals)
@@ -122,31 +137,26 @@ fn find_reversals(history: [Revision], saves: Map<Revision, Save>) -> List<Rever
   reversals
 }
 
-fn describe(
-  removal: Removal,
-  fingerprints: [Str?],
-  history: [Revision],
-  saves: Map<Revision, Save>,
-) -> Reversal {
+fn describe(reversing: Reversing, history: [Revision], saves: Map<Revision, Save>) -> Reversal {
   proved require every revision in history { saves.has(revision) }
-  proved require fingerprints == fingerprints_of(history, saves)
-  proved require returns.is_real(removal, fingerprints) and returns.is_whole(removal, fingerprints)
-  proved require returns.is_ascending(removal.removed)
-  claim is_reversal_at(result, removal.back.at, history, saves)
-  claim every other in result.reversed { has_undone(result.editor, other, history, saves) }
-  claim every other in result.reversed { opposes(result.revision, other, history, saves) }
+  proved require reversing.follows_rule(fingerprints_of(history, saves))
+  claim is_reversal_at(result, reversing.back.at, history, saves)
+  claim every other in result.reversed { has_gone_back_past(result.editor, other, history, saves) }
+  claim every other in result.reversed {
+    does_more_than_finish(result.revision, other, history, saves)
+  }
 
-  editors = returns.find_reversed(removal, fingerprints).map(at => saves[history[at]].editor)
+  editors = reversing.reversed.map(at => saves[history[at]].editor)
   prove every other: Text {
-    editors.has(other) == reverses(removal.back.at, other, history, saves)
+    editors.has(other) == reverses_editor(reversing.back.at, other, history, saves)
   }
 
   reversed = Set.of(editors).into_list()
   prove every other: Text { reversed.count_of(other) == Int(editors.has(other)) }
   Reversal {
-    revision: history[removal.back.at],
-    editor: saves[history[removal.back.at]].editor,
-    back_to: history[removal.back.to],
+    revision: history[reversing.back.at],
+    editor: saves[history[reversing.back.at]].editor,
+    back_to: history[reversing.back.to],
     reversed,
   }
 }

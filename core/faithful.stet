@@ -78,8 +78,8 @@ spec fn has_true_reversals(
 spec fn has_true_disputes(digest: Digest, history: [Revision], saves: Map<Revision, Save>) -> Bool {
   has_mutual_disputes = every dispute in digest.disputes {
     dispute.first != dispute.second
-      and has_undone(dispute.first, dispute.second, history, saves)
-      and has_undone(dispute.second, dispute.first, history, saves)
+      and has_gone_back_past(dispute.first, dispute.second, history, saves)
+      and has_gone_back_past(dispute.second, dispute.first, history, saves)
   }
 
   has_every_dispute = every first: Text {
@@ -162,7 +162,7 @@ spec fn is_reversal_at(
         and returns.is_latest_match(fingerprints_of(history, saves), to, at)
     })
     and every other: Text {
-      reversal.reversed.count_of(other) == Int(reverses(at, other, history, saves))
+      reversal.reversed.count_of(other) == Int(reverses_editor(at, other, history, saves))
     }
 }
 
@@ -173,51 +173,21 @@ spec fn times_reversed(
   history: [Revision],
   saves: Map<Revision, Save>,
 ) -> Int {
-  range_list(0, history.size)
-    .count(at => editor_at(at, history, saves) == editor and reverses(at, other, history, saves))
+  range_list(0, history.size).count(
+    at => editor_at(at, history, saves) == editor and reverses_editor(at, other, history, saves)
+  )
 }
 
-// Says that the save at `at` removed a change by `other`, and no earlier one with its content.
-spec fn reverses(at: Int, other: Text, history: [Revision], saves: Map<Revision, Save>) -> Bool {
+// Says that the save at `at` reversed one by `other`, by the rule in reversals.stet.
+spec fn reverses_editor(
+  at: Int,
+  other: Text,
+  history: [Revision],
+  saves: Map<Revision, Save>,
+) -> Bool {
   any removed in 0..at {
     returns.reverses(fingerprints_of(history, saves), at, removed)
       and editor_at(removed, history, saves) == other
-  }
-}
-
-// Says that the save `revision` removed a change by `other`, besides any partial revert of theirs
-// that it finished.
-spec fn opposes(
-  revision: Revision,
-  other: Text,
-  history: [Revision],
-  saves: Map<Revision, Save>,
-) -> Bool {
-  fingerprints = fingerprints_of(history, saves)
-  any at in 0..history.size {
-    history[at] == revision and any removed in 0..at {
-      editor_at(removed, history, saves) == other
-        and returns.removes(fingerprints, at, removed)
-        and not returns.finishes(fingerprints, at, removed)
-    }
-  }
-}
-
-// Says that a save by `editor` brought back a fingerprint from before a save by `other`.
-spec fn has_undone(
-  editor: Text,
-  other: Text,
-  history: [Revision],
-  saves: Map<Revision, Save>,
-) -> Bool {
-  any to in 0..history.size {
-    any undone in to + 1..history.size {
-      any at in undone + 1..history.size {
-        returns.is_same_content(content_of(history[to], saves), content_of(history[at], saves))
-          and saves.get(history[at])?.editor == editor
-          and saves.get(history[undone])?.editor == other
-      }
-    }
   }
 }
 

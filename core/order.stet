@@ -58,9 +58,9 @@ spec fn has_rising_links(saves: Map<Revision, Save>) -> Bool {
   }
 }
 
-pub spec fn is_ascending(order: [Revision]) -> Bool {
-  every at in 0..order.size {
-    every later in at + 1..order.size { order[at] < order[later] }
+pub spec fn is_ascending(numbers: [Int]) -> Bool {
+  every at in 0..numbers.size {
+    every later in at + 1..numbers.size { numbers[at] < numbers[later] }
   }
 }
 

@@ -1,6 +1,10 @@
 // Spots returns to earlier content. Each function takes a page's fingerprints, oldest first, and
 // names saves by their positions there. A save whose content is hidden has none.
 
+part reversals
+
+import ./order
+
 // The save `at` has the same content as the earlier save `to`.
 pub data Return { to: Size, at: Size }
 
@@ -39,20 +43,29 @@ pub spec fn is_undoing(fingerprints: [Str?], to: Int, at: Int, by: Int) -> Bool 
   to < at < by and is_latest_match(fingerprints, to, by) and survives(fingerprints, by)
 }
 
+// Says that each save has none if it survives, and otherwise the return that undid it.
+pub spec fn are_undoings(undoings: [Return?], fingerprints: [Str?]) -> Bool {
+  undoings.size == fingerprints.size and every at, undoing in undoings {
+    (undoing is none) == survives(fingerprints, at)
+      and if undoing is some(back) {
+        is_return_over(fingerprints, back, at)
+          and undoings[back.at] is none
+          and is_undoing(fingerprints, back.to, at, back.at)
+      }
+  }
+}
+
+// Says that what the page says now isn't called undone.
+pub spec fn spares_newest_content(undoings: [Return?], fingerprints: [Str?]) -> Bool {
+  undoings.size == fingerprints.size and every at, fingerprint in fingerprints {
+    if is_same_content(fingerprint, fingerprints[fingerprints.size - 1]) { undoings[at] is none }
+  }
+}
+
 // For each save, gives the return that left it undone, or none if it survived. A return that was
 // itself undone doesn't count, so an edit that was removed and then put back has survived.
 pub fn find_undoings(fingerprints: [Str?]) -> List<Return?> {
-  claim result.size == fingerprints.size
-  claim every at, undoing in result {
-    if undoing is some(back) {
-      is_return_over(fingerprints, back, at) and result[back.at] is none
-    }
-  }
-
-  claim every at, undoing in result { (undoing is none) == survives(fingerprints, at) }
-  claim every at, undoing in result {
-    if undoing is some(back) { is_undoing(fingerprints, back.to, at, back.at) }
-  }
+  claim are_undoings(result, fingerprints)
 
   // A return that survives undoes everything since its content was last there.
   claim every at in 0..result.size {
@@ -63,10 +76,7 @@ pub fn find_undoings(fingerprints: [Str?]) -> List<Return?> {
     }
   }
 
-  // What the page says now is never called undone.
-  claim every at, fingerprint in fingerprints {
-    if is_same_content(fingerprint, fingerprints[fingerprints.size - 1]) { result[at] is none }
-  }
+  claim spares_newest_content(result, fingerprints)
 
   // Walk back from the newest save, and jump over whatever each survivor undid.
   matches = latest_matches(fingerprints)
@@ -100,138 +110,6 @@ pub fn find_undoings(fingerprints: [Str?]) -> List<Return?> {
   }
 
   undoings
-}
-
-// A return, and the saves whose changes it took off the page when it was made.
-pub data Removal { back: Return, removed: List<Size> }
-
-// Says that the save at `by` brought back earlier content, and changed the page by doing so.
-pub spec fn is_reversal(fingerprints: [Str?], by: Int) -> Bool {
-  passes_over(fingerprints, by, by - 1)
-}
-
-// Says that the save at `at` changed the page, and the one at `by` was the first to pass over it.
-pub spec fn removes(fingerprints: [Str?], by: Int, at: Int) -> Bool {
-  passes_over(fingerprints, by, at) and is_standing(fingerprints, at, by)
-}
-
-// Says that the save at `at` only went back part of the way, since the one at `by` removed both it
-// and the change that it went back to.
-pub spec fn finishes(fingerprints: [Str?], by: Int, at: Int) -> Bool {
-  removes(fingerprints, by, at) and any to in 0..at {
-    is_latest_match(fingerprints, to, at) and removes(fingerprints, by, to)
-  }
-}
-
-spec fn is_standing(fingerprints: [Str?], at: Int, until: Int) -> Bool {
-  0 <= at < until <= fingerprints.size
-    and (at == 0 or not is_same_content(fingerprints[at], fingerprints[at - 1]))
-    and every by in at + 1..until { not passes_over(fingerprints, by, at) }
-}
-
-// Lists each return that changed the page, whether or not it survived. A save is only removed once,
-// by the first return that passes over it, and one that changed nothing is never removed.
-pub fn find_removals(fingerprints: [Str?]) -> List<Removal> {
-  claim every removal in result { is_real(removal, fingerprints) }
-  claim result.map(removal => removal.back.at)
-    == range_list(0, fingerprints.size).filter(at => is_reversal(fingerprints, at))
-  claim every removal in result { is_whole(removal, fingerprints) }
-  claim every removal in result { is_ascending(removal.removed) }
-
-  // Nobody is said to have brought back content that can't be seen.
-  claim every removal in result {
-    fingerprints[removal.back.to] is not none and fingerprints[removal.back.at] is not none
-  }
-
-  // A hidden save's editor doesn't go unnamed: the first return that passes over it removes it.
-  claim every removal in result {
-    every at in removal.back.to + 1..removal.back.at {
-      is_first = every by in at + 1..removal.back.at { not passes_over(fingerprints, by, at) }
-      if is_first and fingerprints[at] is none { removal.removed.has(at) }
-    }
-  }
-
-  var standing = List<Size>(), removals = List<Removal>()
-  for at, found in latest_matches(fingerprints) {
-    invariant every each in standing { each < at }
-    invariant is_ascending(standing)
-    invariant every each in standing { is_standing(fingerprints, each, at) }
-    invariant every each in 0..at {
-      if is_standing(fingerprints, each, at) { standing.has(each) }
-    }
-
-    prove every each in 0..at {
-      passes_over(fingerprints, at, each) == (found is some(to) and to < each)
-    }
-
-    prove is_reversal(fingerprints, at) == (found is some(to) and to < at - 1)
-    if found is some(to) {
-      if to == at - 1 { continue }
-      kept = standing.find_last_where(each => each <= to).map(last => last + 1) else 0
-      prove every i, each in standing { (i >= kept) == (each > to) }
-      prove every each in 0..fingerprints.size {
-        standing[kept..].has(each) == removes(fingerprints, at, each)
-      }
-
-      removals.push(Removal { back: Return { to, at }, removed: standing.split_off(kept) })
-    }
-
-    standing.push(at)
-  }
-
-  removals
-}
-
-pub spec fn is_real(removal: Removal, fingerprints: [Str?]) -> Bool {
-  is_latest_match(fingerprints, removal.back.to, removal.back.at)
-    and every at in removal.removed { is_return_over(fingerprints, removal.back, at) }
-}
-
-pub spec fn is_whole(removal: Removal, fingerprints: [Str?]) -> Bool {
-  every at in 0..fingerprints.size {
-    removal.removed.has(at) == removes(fingerprints, removal.back.at, at)
-  }
-}
-
-pub spec fn is_ascending(positions: [Size]) -> Bool {
-  every i in 0..positions.size {
-    every j in i + 1..positions.size { positions[i] < positions[j] }
-  }
-}
-
-// Says that the save at `by` removed the one at `at`, and no earlier one with the same content.
-pub spec fn reverses(fingerprints: [Str?], by: Int, at: Int) -> Bool {
-  removes(fingerprints, by, at) and every earlier in 0..at {
-    not (removes(fingerprints, by, earlier)
-      and is_same_content(fingerprints[earlier], fingerprints[at]))
-  }
-}
-
-// Lists the removed saves whose editors count as reversed. One that repeats an earlier one of them
-// is left out, since it was a partial revert, which this return finished.
-pub fn find_reversed(removal: Removal, fingerprints: [Str?]) -> List<Size> {
-  proved require is_real(removal, fingerprints) and is_whole(removal, fingerprints)
-  proved require is_ascending(removal.removed)
-
-  claim every at in result { is_return_over(fingerprints, removal.back, at) }
-  claim every at in result { not finishes(fingerprints, removal.back.at, at) }
-  claim every at in 0..fingerprints.size {
-    result.has(at) == reverses(fingerprints, removal.back.at, at)
-  }
-
-  matches = latest_matches(removal.removed.map(at => fingerprints[at]))
-  var reversed = List<Size>()
-  for i, at in removal.removed {
-    invariant every each in reversed { reverses(fingerprints, removal.back.at, each) }
-    invariant every each in removal.removed[..i] {
-      if reverses(fingerprints, removal.back.at, each) { reversed.has(each) }
-    }
-
-    prove (matches[i] is none) == reverses(fingerprints, removal.back.at, at)
-    if matches[i] is none { reversed.push(at) }
-  }
-
-  reversed
 }
 
 // For each save, gives the latest earlier one with the same content.

@@ -32,27 +32,31 @@ test "a save that changes nothing undoes nothing" {
   expect fates("abaa") == ".2.."
 }
 
-// Each return's position, with the positions of the saves that it removed.
-fn removals(history: Str) -> List<(Size, List<Size>)> {
-  find_removals(letters(history)).map(removal => (removal.back.at, removal.removed))
+// Each return's position, with the positions of the saves that it reversed.
+fn reversings(history: Str) -> List<(Size, List<Size>)> {
+  find_reversings(letters(history)).map(each => (each.back.at, each.reversed))
 }
 
-test removals {
+test reversings {
   "aab"   => []
   "abca"  => [(3, [1, 2])]
   "ababa" => [(2, [1]), (3, [2]), (4, [3])]
-  "abcba" => [(3, [2]), (4, [1, 3])]
   "abba"  => [(3, [1])]
+}
+
+test "a partial revert is removed without being reversed, then or later" {
+  expect reversings("abcba") == [(3, [2]), (4, [1])]
+  expect reversings("abcbac") == [(3, [2]), (4, [1]), (5, [4])]
 }
 
 test "hidden content is never a return, and nothing returns to it" {
   history = each("?", "??", "???", "?a?", "a?b?", "?ab?c?")
-  expect fates(history) == ".".repeat(history.size) and removals(history) == []
+  expect fates(history) == ".".repeat(history.size) and reversings(history) == []
 }
 
-test "a return undoes and removes each hidden save that it passes over" {
-  expect fates("a?a") == ".2." and removals("a?a") == [(2, [1])]
-  expect fates("a??a") == ".33." and removals("a??a") == [(3, [1, 2])]
+test "a return undoes and reverses each hidden save that it passes over" {
+  expect fates("a?a") == ".2." and reversings("a?a") == [(2, [1])]
+  expect fates("a??a") == ".33." and reversings("a??a") == [(3, [1, 2])]
 }
 
 test "a hidden save is put back by a later fingerprint that returns, and not by a hidden one" {
