@@ -1,7 +1,12 @@
 // Condenses an encyclopedia's edit feed into a digest for each episode on a page.
+//
+// This file has the state and the exported calls. The terms that their claims use are in
+// parts/specs.stet.
 
 // A panic would cost the caller every save that's waiting.
 must only panic explicitly
+
+part parts/expiry, parts/listing, parts/specs
 
 import sorted { SortedMap }
 import ./core/digest { Digest, is_faithful }
@@ -38,109 +43,6 @@ pub type Digester {
   }
   claim every title, _ in @overdue { @active_at(title) is not none }
   claim every _, page in @pages { not page.saves.is_empty() }
-
-spec fn Digester.status(self, title: Text, revision: Revision) -> Status {
-  if @pages.get(title) is some(page) { page.status(revision) } else { :unknown }
-}
-
-spec fn Digester.active_at(self, title: Text) -> Moment? { (try @pages.get(title)).active_at }
-
-spec fn Digester.is_wanted(self, title: Text, revision: Revision) -> Bool {
-  @pages.get(title) is some(page) and page.is_wanted(revision)
-}
-
-spec fn Digester.is_in_order(self, wanted: [Wanted]) -> Bool {
-  every at in 0..wanted.size {
-    every later in at + 1..wanted.size { @is_listed_before(wanted[at], wanted[later]) }
-  }
-}
-
-// Says that a flush would digest `a`'s page before `b`'s, or that `a` is lower on the same page.
-spec fn Digester.is_listed_before(self, a: Wanted, b: Wanted) -> Bool {
-  if a.page == b.page { return a.revision < b.revision }
-  @active_at(a.page) is some(a_at)
-    and @active_at(b.page) is some(b_at)
-    and (a_at, a.page) < (b_at, b.page)
-}
-
-spec fn Digester.is_quiet(self, title: Text, now: Moment) -> Bool {
-  @active_at(title) is some(at) and now - at >= @quiet
-}
-
-// Says that no page has been quiet for longer than this one, or for as long with an earlier title.
-spec fn Digester.is_next(self, title: Text) -> Bool {
-  @active_at(title) is some(at) and every other: Text {
-    if @active_at(other) is some(other_at) { (at, title) <= (other_at, other) }
-  }
-}
-
-spec fn Digester.is_overdue(self, title: Text, at: Moment) -> Bool {
-  @overdue.get(title) is some(times) and times.has(at)
-}
-
-spec fn Digester.is_within_memory(self, title: Text, now: Moment) -> Bool {
-  every revision: Revision { not is_expired(@status(title, revision), now, @memory) }
-}
-
-// Says that the caller was told what became of the line, and that if it was accepted, its revision
-// is now waiting and its page is active. Nothing else has changed, except by expiring.
-spec fn is_pushed(
-  line: Line,
-  arrival: Arrival,
-  before: Digester,
-  after: Digester,
-  now: Moment,
-) -> Bool {
-  arrival == arrival_of(line.save, before.status(line.page, line.revision)) and every title: Text {
-    is_new = arrival is :accepted and title == line.page
-    was_active_at = before.active_at(title)
-    after.active_at(title)
-        == (if is_new { max(now, was_active_at else now) } else { was_active_at })
-      and every revision: Revision {
-        was = before.status(title, revision)
-        status = after.status(title, revision)
-        if arrival is not :accepted {
-          status == was
-        } else if is_new and revision == line.revision {
-          status == :waiting(line.save)
-        } else {
-          is_kept_or_expired(was, status, now, before.memory)
-        }
-      }
-  }
-}
-
-// Says that the caller was told what became of the line, and that if it was taken, its revision is
-// now background. Nothing else has changed, so no digest is moved and nothing has expired.
-spec fn is_supplied(line: Line, arrival: Arrival, before: Digester, after: Digester) -> Bool {
-  expected: Arrival = match before.pages.get(line.page) {
-    some(page) => page.arrival_of_supplied(line.revision, line.save)
-    none => :unneeded
-  }
-
-  arrival == expected and every title: Text {
-    after.active_at(title) == before.active_at(title) and every revision: Revision {
-      is_new = arrival is :taken and title == line.page and revision == line.revision
-      after.status(title, revision)
-        == if is_new { :background(line.save, none) } else { before.status(title, revision) }
-    }
-  }
-}
-
-// Says that the digest lists each waiting revision of its page once, and no other, and that just
-// those went from waiting to digested. The page's new background saves take the digest's time.
-spec fn is_digested(digest: Digest, before: Digester, after: Digester, now: Moment) -> Bool {
-  every revision: Revision {
-    digest.count_of(revision) == Int(before.status(digest.page, revision) is :waiting(_))
-      and every title: Text {
-        was = before.status(title, revision)
-        after.active_at(title)
-            == (if title == digest.page { none } else { before.active_at(title) })
-          and after.status(title, revision)
-            == if title == digest.page { was.after_digest(now) } else { was }
-      }
-  }
-}
 
 // A page is quiet once no new save has arrived for `quiet`. A save is remembered for at least
 // `memory` after its digest, so that a replay of it, or a return to its content, is recognized.
@@ -226,49 +128,6 @@ fn Digester.add(edit self, take line: Line, now: Moment) -> Arrival {
   arrival
 }
 
-fn Digester.forget(edit self, now: Moment) {
-  claim has_only_expired(old self, self, now)
-  claim every title: Text {
-    @active_at(title) is not none or @is_within_memory(title, now)
-  }
-
-  while @digested.peek() is some((at, title)) and now - at > @memory {
-    decreases @digested.size
-
-    @expire_digest(title, at, now)
-    @digested.pop(is_earlier)
-  }
-}
-
-fn Digester.expire_digest(edit self, title: Text, at: Moment, now: Moment) {
-  claim has_only_expired(old self, self, now) and identical(@digested, old @digested)
-  claim @is_overdue(title, at) or @is_within_memory(title, now)
-
-  // The page is gone if this digest expired along with an earlier one.
-  edit page = @pages.get(title) else return
-  if page.active_at is not none {
-    @overdue.get_or_insert(title, []).push(at)
-    return
-  }
-
-  page.forget(now, @memory)
-  if page.saves.is_empty() { @pages.swap_remove(title) }
-}
-
-// Says that nothing has changed, except that saves expired on pages where none is waiting.
-spec fn has_only_expired(before: Digester, after: Digester, now: Moment) -> Bool {
-  every title: Text {
-    after.active_at(title) == before.active_at(title) and every revision: Revision {
-      was = before.status(title, revision)
-      status = after.status(title, revision)
-      is_kept_or_expired(was, status, now, before.memory)
-        and (status == was or before.active_at(title) is none)
-    }
-  }
-}
-
-fn is_earlier(a: (Moment, Text), b: (Moment, Text)) -> Bool { a.0 < b.0 }
-
 // Lists each wanted revision once. Pages are in the order that a flush would digest them, and a
 // page's revisions are lowest first.
 export fn Digester.wanted(self) -> List<Wanted> {
@@ -333,51 +192,6 @@ export fn Digester.wants(self, title: Str, revision: Revision) -> Bool {
   claim result == @is_wanted(title, revision)
 
   @pages.get(title) is some(page) and page.wants(revision)
-}
-
-fn Digester.wanted_among(self, queue: [(Moment, Text)]) -> List<Wanted> {
-  proved require every key in queue { @active_at(key.1) == key.0 }
-  proved require every later in 0..queue.size {
-    every at in 0..later { queue[at] < queue[later] }
-  }
-
-  claim every each: Wanted {
-    is_queued = any key in queue { key.1 == each.page }
-    result.has(each) == (is_queued and @is_wanted(each.page, each.revision))
-  }
-
-  claim @is_in_order(result)
-
-  var wanted = List<Wanted>()
-  for at, (_, title) in queue {
-    invariant every each: Wanted {
-      is_done = any done in 0..at { queue[done].1 == each.page }
-      wanted.has(each) == (is_done and @is_wanted(each.page, each.revision))
-    }
-
-    invariant @is_in_order(wanted)
-
-    more = @wanted_on(title)
-    prove every each in wanted {
-      every next in more { @is_listed_before(each, next) }
-    }
-
-    wanted.append(more)
-  }
-
-  wanted
-}
-
-fn Digester.wanted_on(self, title: Text) -> List<Wanted> {
-  proved require @pages.has(title)
-
-  claim every each: Wanted {
-    result.has(each) == (each.page == title and @is_wanted(title, each.revision))
-  }
-
-  claim @is_in_order(result)
-
-  @pages[title].list_wanted().map(revision => Wanted { page: title, revision })
 }
 
 // Takes a line that the caller looked up, which digests compare with but put in no run. Only a
@@ -452,17 +266,6 @@ export fn Digester.next_waiting(edit self, now: Moment) -> Digest? {
   @digested.push((now, title), is_earlier)
   if @overdue.swap_remove(title) is some(times) { put_back(edit @digested, title, times) }
   @pages[title].end_episode(title, now)
-}
-
-// Lets a page's overdue digests expire at the next new save.
-fn put_back(edit digested: Heap<(Moment, Text)>, title: Text, times: [Moment]) {
-  proved require is_heap(digested.items(), is_earlier)
-
-  claim is_heap(digested.items(), is_earlier)
-  claim every entry in (old digested).items() { digested.items().has(entry) }
-  claim every at in times { digested.items().has((at, title)) }
-
-  for at in times { digested.push((at, title), is_earlier) }
 }
 
 // Says why a line was refused.
