@@ -135,25 +135,11 @@ export fn Digester.wanted(self) -> List<Wanted> {
   claim @is_in_order(result)
   claim terminates
 
-  queue = @active.keys()
-  prove every later in 0..queue.size {
-    every at in 0..later { queue[at] < queue[later] }
-  } by {
-    @active.is_ascending_when_valid()
-  }
-
-  prove every key in queue { @active_at(key.1) == key.0 }
-  prove every each: Wanted {
-    if @is_wanted(each.page, each.revision) {
-      any key in queue { key.1 == each.page }
-    }
-  }
-
-  @wanted_among(queue)
+  @wanted_in_scope(:all)
 }
 
 // Lists just the wanted revisions of the pages that are quiet, and doesn't go over the others.
-export fn Digester.wanted_on_quiet(self, now: Moment) -> List<Wanted> {
+export fn Digester.wanted_on_quiet_at(self, now: Moment) -> List<Wanted> {
   claim every each: Wanted {
     result.has(each) == (@is_quiet(each.page, now) and @is_wanted(each.page, each.revision))
   }
@@ -161,30 +147,7 @@ export fn Digester.wanted_on_quiet(self, now: Moment) -> List<Wanted> {
   claim @is_in_order(result)
   claim terminates
 
-  spec keys = @active.entries().map(entry => entry.key)
-  prove every later in 0..keys.size {
-    every at in 0..later { keys[at] < keys[later] }
-  } by {
-    @active.is_ascending_when_valid()
-  }
-
-  var queue = List<(Moment, Text)>()
-  for entry in @active.iter() {
-    invariant queue.size <= keys.size
-    invariant every at, key in queue { key == keys[at] and now - key.0 >= @quiet }
-    invariant identical(_rest.entries(), @active.entries()[queue.size..])
-
-    if now - entry.key.0 < @quiet { break }
-    queue.push(entry.key)
-  }
-
-  prove every title: Text {
-    if @is_quiet(title, now) {
-      any key in queue { key.1 == title }
-    }
-  }
-
-  @wanted_among(queue)
+  @wanted_in_scope(:quiet_at(now))
 }
 
 // Says whether one revision is wanted, without listing the others.

@@ -45,7 +45,7 @@ fn compare_on_feed(seed: u64, kind: FeedKind) {
       [0m, 0m, 0m, 1m, 1m, 1m, 9m, 10m, 30m][rng.below(9)]
     }
 
-    expect digester.wanted_on_quiet(now) == model.wanted_on_quiet(now)
+    expect digester.wanted_on_quiet_at(now) == model.wanted_on_quiet_at(now)
     is_flush = position == feed.size + 4 or rng.below(30) == 0
     if is_flush or rng.below(3) > 0 {
       expect drain(edit digester, is_flush, now) == model.drain(is_flush, now)

@@ -227,7 +227,7 @@ pub fn Model.wanted(self) -> List<Wanted> {
   @active().flat_map(((_, page)) => @wanted_on(page).map(revision => Wanted { page, revision }))
 }
 
-pub fn Model.wanted_on_quiet(self, now: Moment) -> List<Wanted> {
+pub fn Model.wanted_on_quiet_at(self, now: Moment) -> List<Wanted> {
   @wanted().filter(each => @active_at(each.page) is some(at) and now - at >= quiet)
 }
 

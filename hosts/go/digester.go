@@ -179,7 +179,7 @@ func (d *Digester) WantedOnQuiet(now time.Time) ([]Wanted, error) {
 	}
 
 	return list(s, func() C.digester_TryStatus {
-		return C.digester_try_Digester_wanted_on_quiet(&s.heap, &s.handle, at, &s.wanted)
+		return C.digester_try_Digester_wanted_on_quiet_at(&s.heap, &s.handle, at, &s.wanted)
 	})
 }
 
