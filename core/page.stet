@@ -20,8 +20,7 @@ pub type Page {
   pub readonly active_at: Moment?,  // The latest time of any waiting save, if there is one.
 
   // These are kept so that asking and supplying don't go over all of the saves.
-  unknown_parents: Set<Revision>,  // Those of the waiting saves.
-  orphans: Orphans,  // The background saves since the last digest whose parents are unknown.
+  unknown_parents: UnknownParents,
   highest_waiting: Revision?,
   lowest_pushed: Revision?,
 }
@@ -29,11 +28,13 @@ pub type Page {
   claim every revision, _ in @digested_at { @saves.has(revision) }
   claim (@active_at is none) == every revision, _ in @saves { @digested_at.has(revision) }
   claim every revision: Revision {
-    @unknown_parents.has(revision) == (not @saves.has(revision) and @has_waiting_child(revision))
+    @unknown_parents.of_waiting.has(revision)
+      == (not @saves.has(revision) and @has_waiting_child(revision))
   }
   claim every parent: Revision {
     every child: Revision {
-      @orphans.has(parent, child) == (not @saves.has(parent) and @is_taken_child(child, parent))
+      @unknown_parents.of_taken.has(parent, child)
+        == (not @saves.has(parent) and @is_taken_child(child, parent))
     }
   }
   claim (@highest_waiting is none) == (@active_at is none)
@@ -45,14 +46,28 @@ pub type Page {
     if @was_pushed(revision) { @lowest_pushed is some(lowest) and lowest <= revision }
   }
 
+type UnknownParents {
+  // Those of the waiting saves. A set is enough, since all of them are wanted, and a waiting save
+  // is never replaced.
+  of_waiting: Set<Revision>,
+
+  // Those of the background saves that were taken since the last digest. They're sorted, since only
+  // those above a pushed save are wanted. Each has its children, since a push may replace a child
+  // with a save on another parent, and a parent only goes with its last child.
+  of_taken: Orphans,
+}
+
+fn UnknownParents.new() -> UnknownParents {
+  UnknownParents { of_waiting: Set(), of_taken: Orphans.new() }
+}
+
 pub fn Page.new() -> Page {
   Page {
     saves: Map(),
     background: Set(),
     digested_at: Map(),
     active_at: none,
-    unknown_parents: Set(),
-    orphans: Orphans.new(),
+    unknown_parents: UnknownParents.new(),
     highest_waiting: none,
     lowest_pushed: none,
   }
@@ -99,14 +114,18 @@ pub fn Page.wants(self, revision: Revision) -> Bool {
   claim result == @is_wanted(revision)
 
   is_above_pushed = @lowest_pushed is some(lowest) and lowest < revision
-  @unknown_parents.has(revision) or (is_above_pushed and @orphans.has_parent(revision))
+  @unknown_parents.of_waiting.has(revision)
+    or (is_above_pushed and @unknown_parents.of_taken.has_parent(revision))
 }
 
 pub fn Page.list_wanted(self) -> List<Revision> {
   claim @wants_just(result)
 
-  var wanted = copy @unknown_parents
-  if @lowest_pushed is some(lowest) { wanted.extend(@orphans.parents_above(lowest)) }
+  var wanted = copy @unknown_parents.of_waiting
+  if @lowest_pushed is some(lowest) {
+    wanted.extend(@unknown_parents.of_taken.parents_above(lowest))
+  }
+
   wanted.into_list().sorted()
 }
 
@@ -135,17 +154,18 @@ pub fn Page.add(edit self, revision: Revision, take save: Save, now: Moment) -> 
   }
 
   if @background.has(revision) {
-    if @saves[revision].parent is some(parent) { @orphans.remove(parent, revision) }
+    if @saves[revision].parent is some(parent) {
+      @unknown_parents.of_taken.remove(parent, revision)
+    }
+
     @background.swap_remove(revision)
     @digested_at.swap_remove(revision)
   } else if @saves.get(revision) is some(first) {
     return if first == save { :replayed } else { :conflicting }
   }
 
-  if save.parent is some(parent) and not @saves.has(parent) { @unknown_parents.add(parent) }
-  @unknown_parents.swap_remove(revision)  // This comes second, since a save may be its own parent.
-  @orphans.remove_children_of(revision)
-  @saves[revision] = save
+  unknown_parent = store(edit @saves, edit @unknown_parents, revision, save)
+  if unknown_parent is some(parent) { @unknown_parents.of_waiting.add(parent) }
   @active_at = max(now, @active_at else now)
   @highest_waiting = max(revision, @highest_waiting else revision)
   @lowest_pushed = min(revision, @lowest_pushed else revision)
@@ -186,12 +206,24 @@ pub fn Page.supply(edit self, revision: Revision, take save: Save) -> Arrival {
 
   is_earlier = @highest_waiting is some(highest) and revision < highest
   if not (is_earlier or @wants(revision)) { return :unneeded }
-  if save.parent is some(parent) and not @saves.has(parent) { @orphans.add(parent, revision) }
-  @orphans.remove_children_of(revision)  // This comes second, since a save may be its own parent.
-  @unknown_parents.swap_remove(revision)
-  @saves[revision] = save
+  unknown_parent = store(edit @saves, edit @unknown_parents, revision, save)
+  if unknown_parent is some(parent) { @unknown_parents.of_taken.add(parent, revision) }
   @background.add(revision)
   :taken
+}
+
+// Stores a save, which is then nobody's unknown parent. Returns its own parent, if that's unknown.
+fn store(
+  edit saves: Map<Revision, Save>,
+  edit unknown_parents: UnknownParents,
+  revision: Revision,
+  take save: Save,
+) -> Revision? {
+  parent = save.parent
+  saves[revision] = save
+  unknown_parents.of_waiting.swap_remove(revision)
+  unknown_parents.of_taken.remove_children_of(revision)
+  if saves.has(try parent) { none } else { parent }
 }
 
 pub spec fn Status.after_digest(self, now: Moment) -> Status {
@@ -231,8 +263,7 @@ pub fn Page.end_episode(edit self, title: Str, now: Moment) -> Digest {
   // New background saves take the digest's time, but aren't in it.
   episode.retain(revision => not @background.has(revision))
   @active_at = none
-  @unknown_parents = Set()
-  @orphans = Orphans.new()
+  @unknown_parents = UnknownParents.new()
   @highest_waiting = none
   digest.summarize(title, @saves, episode, @background, missing)
 }
@@ -260,7 +291,7 @@ pub fn Page.forget(edit self, now: Moment, memory: Duration) {
 
   // With nothing waiting, nothing has been taken since the last digest.
   prove every parent: Revision {
-    every child: Revision { not @orphans.has(parent, child) }
+    every child: Revision { not @unknown_parents.of_taken.has(parent, child) }
   }
 
   @saves.retain((revision, _) => not (@digested_at.get(revision) is some(at) and now - at > memory))
