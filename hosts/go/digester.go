@@ -99,32 +99,20 @@ func New(quiet, memory time.Duration) (*Digester, error) {
 // and fingerprint, with tabs between them. An empty fingerprint means that the save's content is hidden.
 // A revision that was only supplied is still new.
 func (d *Digester) Push(line string, now time.Time) (Arrival, error) {
-	d.mutex.Lock()
-	defer d.mutex.Unlock()
-	if d.state == nil {
-		return 0, ErrClosed
-	}
-	at, err := d.moment(now)
-	if err != nil {
-		return 0, err
-	}
-
-	return send(line, func(bytes C.digester_Bytes, result *C.digester_ArrivalOrBadLine) C.digester_TryStatus {
-		return C.digester_try_Digester_push(&d.state.heap, &d.state.handle, bytes, at, result)
+	return withStateAt(d, now, func(s *C.state, at C.digester_Moment) (Arrival, error) {
+		return send(line, func(bytes C.digester_Bytes, result *C.digester_ArrivalOrBadLine) C.digester_TryStatus {
+			return C.digester_try_Digester_push(&s.heap, &s.handle, bytes, at, result)
+		})
 	})
 }
 
 // Supply takes a line that the caller looked up, in the form that Push takes. If it's Taken, it becomes
 // a background save, which digests compare with but put in no run. Otherwise nothing changes.
 func (d *Digester) Supply(line string) (Arrival, error) {
-	d.mutex.Lock()
-	defer d.mutex.Unlock()
-	if d.state == nil {
-		return 0, ErrClosed
-	}
-
-	return send(line, func(bytes C.digester_Bytes, result *C.digester_ArrivalOrBadLine) C.digester_TryStatus {
-		return C.digester_try_Digester_supply(&d.state.heap, &d.state.handle, bytes, result)
+	return withState(d, func(s *C.state) (Arrival, error) {
+		return send(line, func(bytes C.digester_Bytes, result *C.digester_ArrivalOrBadLine) C.digester_TryStatus {
+			return C.digester_try_Digester_supply(&s.heap, &s.handle, bytes, result)
+		})
 	})
 }
 
@@ -154,53 +142,35 @@ type Wanted struct {
 // Wanted lists each wanted revision once, and changes nothing. Pages are in the order that Flush
 // would digest them, and a page's revisions are lowest first.
 func (d *Digester) Wanted() ([]Wanted, error) {
-	d.mutex.Lock()
-	defer d.mutex.Unlock()
-	s := d.state
-	if s == nil {
-		return nil, ErrClosed
-	}
-
-	return list(s, func() C.digester_TryStatus { return C.digester_try_Digester_wanted(&s.heap, &s.handle, &s.wanted) })
+	return withState(d, func(s *C.state) ([]Wanted, error) {
+		return list(s, func() C.digester_TryStatus { return C.digester_try_Digester_wanted(&s.heap, &s.handle, &s.wanted) })
+	})
 }
 
 // WantedOnQuiet is like Wanted, for just the pages that Poll would digest at now. The others don't
 // slow it down.
 func (d *Digester) WantedOnQuiet(now time.Time) ([]Wanted, error) {
-	d.mutex.Lock()
-	defer d.mutex.Unlock()
-	s := d.state
-	if s == nil {
-		return nil, ErrClosed
-	}
-	at, err := d.moment(now)
-	if err != nil {
-		return nil, err
-	}
-
-	return list(s, func() C.digester_TryStatus {
-		return C.digester_try_Digester_wanted_on_quiet_at(&s.heap, &s.handle, at, &s.wanted)
+	return withStateAt(d, now, func(s *C.state, at C.digester_Moment) ([]Wanted, error) {
+		return list(s, func() C.digester_TryStatus {
+			return C.digester_try_Digester_wanted_on_quiet_at(&s.heap, &s.handle, at, &s.wanted)
+		})
 	})
 }
 
 // Wants says whether Wanted would list w, without going over any other revision.
 func (d *Digester) Wants(w Wanted) (bool, error) {
-	d.mutex.Lock()
-	defer d.mutex.Unlock()
-	s := d.state
-	if s == nil {
-		return false, ErrClosed
-	}
-	if w.Revision < 1 || !utf8.ValidString(w.Page) {
-		return false, nil // No line can name it, and the library would stop at it.
-	}
+	return withState(d, func(s *C.state) (bool, error) {
+		if w.Revision < 1 || !utf8.ValidString(w.Page) {
+			return false, nil // No line can name it, and the library would stop at it.
+		}
 
-	title := C.digester_Str{data: (*C.char)(unsafe.Pointer(unsafe.StringData(w.Page))), size: C.size_t(len(w.Page))}
-	var wants C.bool
-	err := call(func() C.digester_TryStatus {
-		return C.digester_try_Digester_wants(&s.heap, &s.handle, title, C.int64_t(w.Revision), &wants)
+		title := C.digester_Str{data: (*C.char)(unsafe.Pointer(unsafe.StringData(w.Page))), size: C.size_t(len(w.Page))}
+		var wants C.bool
+		err := call(func() C.digester_TryStatus {
+			return C.digester_try_Digester_wants(&s.heap, &s.handle, title, C.int64_t(w.Revision), &wants)
+		})
+		return bool(wants), err
 	})
-	return bool(wants), err
 }
 
 // list makes a call that fills s.wanted, and moves what it gave into Go's memory.
@@ -242,29 +212,43 @@ func (d *Digester) Close() {
 // drain calls next until it gives no digest. On an error it still returns the digests so far, since
 // they won't be made again.
 func (d *Digester) drain(now time.Time, next func(*C.state, C.digester_Moment) C.digester_TryStatus) ([]Digest, error) {
+	return withStateAt(d, now, func(s *C.state, at C.digester_Moment) ([]Digest, error) {
+		var digests []Digest
+		for {
+			err := call(func() C.digester_TryStatus { return next(s, at) })
+			if err != nil || !s.next.is_some {
+				return digests, err
+			}
+			digests = append(digests, goDigest(&s.next.value))
+			err = call(func() C.digester_TryStatus { return C.digester_try_drop_DigestOrNone(&s.heap, &s.next) })
+			if err != nil {
+				return digests, err
+			}
+		}
+	})
+}
+
+// withState holds the mutex while it calls use, unless d is closed.
+func withState[T any](d *Digester, use func(*C.state) (T, error)) (T, error) {
 	d.mutex.Lock()
 	defer d.mutex.Unlock()
-	s := d.state
-	if s == nil {
-		return nil, ErrClosed
+	if d.state == nil {
+		var none T
+		return none, ErrClosed
 	}
-	at, err := d.moment(now)
-	if err != nil {
-		return nil, err
-	}
+	return use(d.state)
+}
 
-	var digests []Digest
-	for {
-		err := call(func() C.digester_TryStatus { return next(s, at) })
-		if err != nil || !s.next.is_some {
-			return digests, err
-		}
-		digests = append(digests, goDigest(&s.next.value))
-		err = call(func() C.digester_TryStatus { return C.digester_try_drop_DigestOrNone(&s.heap, &s.next) })
+// withStateAt is withState for a call that takes a time.
+func withStateAt[T any](d *Digester, now time.Time, use func(*C.state, C.digester_Moment) (T, error)) (T, error) {
+	return withState(d, func(s *C.state) (T, error) {
+		at, err := d.moment(now)
 		if err != nil {
-			return digests, err
+			var none T
+			return none, err
 		}
-	}
+		return use(s, at)
+	})
 }
 
 // call reports a call that the library stopped, as it does when memory runs out. That loses the
