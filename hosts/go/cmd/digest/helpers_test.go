@@ -48,10 +48,15 @@ func historyOf(t *testing.T, lines string) history {
 	return past
 }
 
+// optionsFor gives what the flags would, with an hour's memory, and -history unless past is nil.
+func optionsFor(quiet time.Duration, past history) options {
+	return options{quiet: quiet, memory: time.Hour, past: past, showMissing: past != nil}
+}
+
 // digestAll follows a feed to its end. No page goes quiet before then.
 func digestAll(feed io.Reader) (out, log string, err error) {
 	var printed, logged strings.Builder
-	err = follow(context.Background(), time.Hour, time.Hour, nil, feed, &printed, &logged)
+	err = follow(context.Background(), optionsFor(time.Hour, nil), feed, &printed, &logged)
 	return printed.String(), logged.String(), err
 }
 
@@ -59,7 +64,7 @@ func digestAll(feed io.Reader) (out, log string, err error) {
 func followOpenFeed(t *testing.T, past history, lines string) io.Reader {
 	feed := openFeed(t, lines)
 	printed, out := io.Pipe()
-	go func() { out.CloseWithError(follow(context.Background(), 0, time.Hour, past, feed, out, io.Discard)) }()
+	go func() { out.CloseWithError(follow(context.Background(), optionsFor(0, past), feed, out, io.Discard)) }()
 	return printed
 }
 

@@ -2,7 +2,6 @@ package main
 
 import (
 	"errors"
-	"fmt"
 	"io"
 	"os"
 	"strconv"
@@ -13,8 +12,12 @@ import (
 )
 
 // A history stands in for the encyclopedia, and has a line for each revision that can be looked up.
-// It's nil if the command was given none.
-type history map[digester.Wanted]string
+type history map[digester.Wanted]pastSave
+
+type pastSave struct {
+	line   string
+	parent int64
+}
 
 // readHistory keeps the first good line for each revision, and reports bad lines to log.
 func readHistory(path string, log io.Writer) (history, error) {
@@ -24,66 +27,79 @@ func readHistory(path string, log io.Writer) (history, error) {
 	}
 
 	// A Digester with nothing waiting takes no line, but still says which ones are bad.
-	checker, err := digester.New(0, 0)
+	idle, err := digester.New(0, 0)
 	if err != nil {
 		return nil, err
 	}
-	defer checker.Close()
+	defer idle.Close()
 
 	past := history{}
-	for i, line := range strings.SplitAfter(string(text), "\n") {
+	keep := func(line string) (digester.Arrival, error) {
+		arrival, err := idle.Supply(line)
+		if err == nil {
+			err = past.add(line)
+		}
+		return arrival, err
+	}
+	checker := lineChecker{log: log, prefix: path + ": "}
+	for _, line := range strings.SplitAfter(string(text), "\n") {
 		if line == "" {
 			break // The last line had an ending.
 		}
-		err := checkEnding(line)
-		if err == nil {
-			_, err = checker.Supply(line)
-		}
-		if errors.Is(err, digester.ErrBadLine) {
-			fmt.Fprintf(log, "%s: line %d: %v\n", path, i+1, err)
-			continue
-		} else if err != nil {
+		if err := checker.try(line, keep); err != nil {
 			return nil, err
-		}
-		fields := strings.SplitN(line, "\t", 3)
-		revision, err := strconv.ParseInt(fields[1], 10, 64)
-		if err != nil {
-			return nil, err
-		}
-		key := digester.Wanted{Page: fields[0], Revision: revision}
-		if _, ok := past[key]; !ok {
-			past[key] = line
 		}
 	}
 	return past, nil
 }
 
-// poll only looks up the pages that it digests, so no page's wanted revisions are gone over twice.
-func (past history) poll(d *digester.Digester, now time.Time) ([]digester.Digest, error) {
-	if err := past.supply(d, func() ([]digester.Wanted, error) { return d.WantedOnQuiet(now) }); err != nil {
-		return nil, err
-	}
-	return d.Poll(now)
-}
-
-func (past history) flush(d *digester.Digester, now time.Time) ([]digester.Digest, error) {
-	if err := past.supply(d, d.Wanted); err != nil {
-		return nil, err
-	}
-	return d.Flush(now)
-}
-
-// supply gives d what the history has of the listed revisions, and of those that they make wanted.
-func (past history) supply(d *digester.Digester, list func() ([]digester.Wanted, error)) error {
-	if len(past) == 0 {
-		return nil
-	}
-	wanted, err := list()
-	if err != nil {
+// add files a line that the library can read, unless its revision already has one.
+func (past history) add(line string) error {
+	fields := strings.SplitN(line, "\t", 4)
+	revision, revisionErr := strconv.ParseInt(fields[1], 10, 64)
+	parent, parentErr := strconv.ParseInt(fields[2], 10, 64)
+	if err := errors.Join(revisionErr, parentErr); err != nil {
 		return err
 	}
+	key := digester.Wanted{Page: fields[0], Revision: revision}
+	if _, ok := past[key]; !ok {
+		past[key] = pastSave{line, parent}
+	}
+	return nil
+}
+
+// withLookups supplies a page's wanted revisions just before its digest, so none is gone over twice.
+type withLookups struct {
+	d    *digester.Digester
+	past history
+}
+
+func (l withLookups) Poll(now time.Time) ([]digester.Digest, error) {
+	wanted, err := l.d.WantedOnQuiet(now)
+	if err != nil {
+		return nil, err
+	}
+	if err := l.supply(wanted); err != nil {
+		return nil, err
+	}
+	return l.d.Poll(now)
+}
+
+func (l withLookups) Flush(now time.Time) ([]digester.Digest, error) {
+	wanted, err := l.d.Wanted()
+	if err != nil {
+		return nil, err
+	}
+	if err := l.supply(wanted); err != nil {
+		return nil, err
+	}
+	return l.d.Flush(now)
+}
+
+// supply passes on what the history has of the wanted revisions, and of those that they make wanted.
+func (l withLookups) supply(wanted []digester.Wanted) error {
 	for _, w := range wanted {
-		if err := past.supplyChain(d, w); err != nil {
+		if err := l.supplyChain(w); err != nil {
 			return err
 		}
 	}
@@ -91,21 +107,17 @@ func (past history) supply(d *digester.Digester, list func() ([]digester.Wanted,
 }
 
 // supplyChain goes back from w, since a supplied revision can make only its own parent wanted.
-func (past history) supplyChain(d *digester.Digester, w digester.Wanted) error {
+func (l withLookups) supplyChain(w digester.Wanted) error {
 	for {
-		line, ok := past[w]
+		save, ok := l.past[w]
 		if !ok {
 			return nil
 		}
-		_, err := d.Supply(line)
-		if err != nil {
+		if _, err := l.d.Supply(save.line); err != nil {
 			return err
 		}
-		parent := strings.SplitN(line, "\t", 4)[2]
-		if w.Revision, err = strconv.ParseInt(parent, 10, 64); err != nil {
-			return err
-		}
-		if wants, err := d.Wants(w); !wants || err != nil {
+		w.Revision = save.parent
+		if wants, err := l.d.Wants(w); !wants || err != nil {
 			return err
 		}
 	}

@@ -104,7 +104,7 @@ func digestInterrupted(t *testing.T, before, after string) (string, error) {
 	ctx, interrupt := context.WithCancel(context.Background())
 	defer interrupt()
 	var out strings.Builder
-	err := follow(ctx, time.Hour, time.Hour, nil, openFeed(t, before+"junk\n"+after), &out, interrupter(interrupt))
+	err := follow(ctx, optionsFor(time.Hour, nil), openFeed(t, before+"junk\n"+after), &out, interrupter(interrupt))
 	return out.String(), err
 }
 

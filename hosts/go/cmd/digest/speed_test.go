@@ -63,7 +63,7 @@ func allocations(t *testing.T, past history, feed string, idle time.Duration) in
 	var before, after runtime.MemStats
 	runtime.ReadMemStats(&before)
 	lines := io.MultiReader(feedOf(feed), idleEnd(idle))
-	if err := follow(context.Background(), time.Hour, time.Hour, past, lines, io.Discard, io.Discard); err != nil {
+	if err := follow(context.Background(), optionsFor(time.Hour, past), lines, io.Discard, io.Discard); err != nil {
 		t.Fatal(err)
 	}
 	runtime.ReadMemStats(&after)
