@@ -15,7 +15,6 @@
 ## Other rules
 
 ### Lines
-- A revision is known by its page and its number. Titles, names and fingerprints are compared byte for byte, and a page that's renamed is a new page.
 - A line with an empty editor is refused, so that revision is in no digest, and shows as a gap.
 - The command takes a byte order mark as part of the first title.
 - In a history file, the first good line for a page's revision stands, and later ones aren't reported. The file is read once, before the feed.

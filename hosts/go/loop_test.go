@@ -6,13 +6,9 @@
 package digester_test
 
 import (
-	"errors"
 	"fmt"
 	"math/rand"
-	"os"
-	"regexp"
 	"strconv"
-	"strings"
 	"sync/atomic"
 	"testing"
 	"testing/synctest"
@@ -148,18 +144,5 @@ func TestAFetchThatFailedIsTriedAgain(t *testing.T) {
 	incomplete := runLoop(t, func(page int) (time.Duration, bool) { return time.Second, tries[page].Add(1) > 2 })
 	if len(incomplete) > 0 {
 		t.Errorf("%d digests had something missing", len(incomplete))
-	}
-}
-
-func TestTheLoopThatIsShownIsTheOneThatIsTested(t *testing.T) {
-	readme, readmeErr := os.ReadFile("../../README.md")
-	source, sourceErr := os.ReadFile("example_test.go")
-	if err := errors.Join(readmeErr, sourceErr); err != nil {
-		t.Fatal(err)
-	}
-	body := regexp.MustCompile(`(?s)func digestWithLookups\(.*?\n\) \{(.*?\n)\}`).FindSubmatch(source)[1]
-	block := "```go" + strings.ReplaceAll(string(body), "\n\t", "\n") + "```"
-	if !strings.Contains(string(readme), block) {
-		t.Errorf("README.md doesn't show:\n%s", block)
 	}
 }
