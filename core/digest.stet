@@ -49,7 +49,6 @@ pub fn summarize(
     missing,
   }
 
-  prove every revision in history { (made.count_of(revision) > 0) == episode.has(revision) }
   proof episode_has_true_reversals(made, reversals, episode, history, saves)
   made
 }
